@@ -1,0 +1,47 @@
+// The book of moves. Each line of its text has a move's name, a colon and its steps:
+//
+//     # Blank lines, and lines that start with #, are skipped.
+//     Box Step: qeda
+import printf
+import ./mat { Pad }
+
+pub type Steps = List<Pad> where it.size > 0
+pub data Move { name: Text, steps: Steps }
+
+pub type Problem = no_colon | no_name | no_steps | bad_step(mat.NotAPad)
+pub data BadLine { line_number: Int, problem: Problem }
+
+pub fn BadLine.message(self) -> Text {
+  reason: Text = match @problem {
+    :no_colon => "expected a name, a colon and steps, as in Box Step: qeda"
+    :no_name => "the move has no name"
+    :no_steps => "the move has no steps"
+    :bad_step(mistake) => mistake.message()
+  }
+
+  "line {@line_number}: {reason}"
+}
+
+pub fn parse(text: Str) -> List<Move> {
+  var moves = List<Move>()
+  for index, line in text.trim_prefix("\u{feff}").lines() {
+    if line.is_blank() or line.trim_start().starts_with("#") { continue }
+    move = parse_move(line) catch problem { fail BadLine { line_number: index + 1, problem } }
+    moves.push(move)
+  }
+
+  moves
+}
+
+fn parse_move(line: Str) -> Move {
+  (name, some(letters)) = line.cut_last(':') else fail Problem.no_colon
+  if name.is_blank() { fail Problem.no_name }
+  steps = mat.decode(letters) catch mistake { fail Problem.bad_step(mistake) }
+  if steps.is_empty() { fail Problem.no_steps }
+
+  // Names are printed on a terminal, so a book mustn't be able to send it control codes.
+  Move { name: printf.replace_control_chars(name.trim()), steps }
+}
+
+// Returns the move as a line of a book.
+pub fn Move.line(self) -> Text { "{@name}: {mat.spell(@steps)}\n" }
