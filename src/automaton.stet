@@ -1,0 +1,120 @@
+// The Aho-Corasick automaton for a book of moves. A state stands for the longest run of recent
+// steps that begins some move, and that's enough to tell which moves have just been landed.
+//
+// This module knows what the states mean, and never changes their numbers.
+import ./book { Move }
+import ./mat { Pad, pad_count }
+
+pub type State = u32
+pub const start: State = 0
+
+// The book has more states than a State can number.
+pub data TooManyStates {}
+
+// Moves are named by their positions in the book. Those that end at a state form a chain, from the
+// longest to the shortest. A chain's tail is shared with the states of the shorter moves, so the
+// chains take one link for each move, however deeply moves are nested.
+pub type Automaton {
+  pub readonly next: List<[State; pad_count]>,
+  pub readonly longest_move: Size,
+  first_in_chain: List<Size?>,  // by state
+  next_in_chain: List<Size?>,   // by move
+  longest_first: List<Size>,    // All the moves, each before those that follow it in its chain.
+}
+
+pub fn Automaton.new(moves: [Move]) -> Automaton {
+  var longest_first: List<Size> = List.filled_by(moves.size, move => move)
+  longest_first.sort_by_int(move => -moves[move].steps.size)
+  var automaton = Automaton {
+    next: [[start; pad_count]],
+    longest_move: moves.map(move => move.steps.size).max() else 0,
+    first_in_chain: [none],
+    next_in_chain: moves.map(_ => none),
+    longest_first,
+  }
+
+  var ends = List<State>()
+  for move in moves { ends.push(automaton.add_path(move.steps)) }
+
+  // Going backward leaves moves with the same steps chained in the book's order.
+  for move, end in reverse ends {
+    automaton.next_in_chain[move] = automaton.first_in_chain[end]
+    automaton.first_in_chain[end] = move
+  }
+
+  automaton.link_fallbacks()
+  automaton
+}
+
+// Adds steps to the trie, and returns the state that they end at. No edge of a trie leads to the
+// start, so until `link_fallbacks` has run, `start` marks an edge that's missing.
+fn Automaton.add_path(edit self, steps: [Pad]) -> State {
+  var state = start
+  for pad in steps {
+    if @next[state][pad] == start {
+      @next[state][pad] = State.of(@next.size) else fail TooManyStates {}
+      @next.push([start; pad_count])
+      @first_in_chain.push(none)
+    }
+
+    state = @next[state][pad]
+  }
+
+  state
+}
+
+// Turns the trie into an automaton. A state's fallback is the state of its longest proper suffix,
+// which supplies its missing edges and the tail of its chain. Going breadth first means that a
+// fallback is always complete before it's used.
+fn Automaton.link_fallbacks(edit self) {
+  var waiting = Deque<(State, State)>()
+  for child in @next[start] {
+    if child != start { waiting.push_back((child, start)) }
+  }
+
+  while waiting.pop_front() is some((state, fallback)) {
+    @extend_chain(state, @first_in_chain[fallback])
+    for pad in 0..pad_count {
+      (child, detour) = (@next[state][pad], @next[fallback][pad])
+      if child == start { @next[state][pad] = detour } else { waiting.push_back((child, detour)) }
+    }
+  }
+}
+
+fn Automaton.extend_chain(edit self, state: State, tail: Size?) {
+  some(first) = @first_in_chain[state] else {
+    @first_in_chain[state] = tail
+    return
+  }
+
+  var last = first
+  while @next_in_chain[last] is some(later) { last = later }
+  @next_in_chain[last] = tail
+}
+
+// Calls `visit` with each move that a step into this state lands, from the longest to the shortest.
+// Moves with the same steps come in the book's order.
+pub fn Automaton.each_landing<E>(self, state: State, visit: fn(Size) fails E) {
+  var link = @first_in_chain[state]
+  while link is some(move) {
+    visit(move)
+    link = @next_in_chain[move]
+  }
+}
+
+// Returns how often each move was landed, given how often each state was visited. It takes the same
+// time however many landings there were.
+pub fn Automaton.count_landings(self, visits: [Int]) -> List<Int> {
+  require visits.size == @next.size
+
+  var landings = List.filled(@next_in_chain.size, 0)
+  for state, first in @first_in_chain {
+    if first is some(move) { landings[move] += visits[state] }
+  }
+
+  for move in @longest_first {
+    if @next_in_chain[move] is some(tucked) { landings[tucked] += landings[move] }
+  }
+
+  landings
+}

@@ -1,0 +1,53 @@
+// The plain version that the tests compare with, and books and dances to compare on.
+import random
+import ./book { Move }
+import ./mat { Pad }
+
+// `end` is the number of steps that had been danced when the move was landed.
+pub data Landing { end: Int, move: Int }
+
+// Tries every move at every position. Landings that end together are listed longest first.
+pub fn landings(moves: [Move], steps: [Pad]) -> List<Landing> {
+  var found = List<Landing>()
+  for at in 0..steps.size {
+    for id, move in moves {
+      end = at + move.steps.size
+      if end <= steps.size and steps[at..end] == move.steps {
+        found.push(Landing { end, move: id })
+      }
+    }
+  }
+
+  found.sorted_by(landing => landing.end)
+}
+
+// Returns how often each move was landed.
+pub fn counts(moves: [Move], steps: [Pad]) -> List<Int> {
+  found = landings(moves, steps)
+  List.filled_by(moves.size, id => found.count(landing => landing.move == id))
+}
+
+pub data Sample { moves: List<Move>, steps: List<Pad> }
+
+// Makes a book and a dance that's full of its moves, whole and in part. Many samples use only a few
+// pads, so that moves often overlap, nest and repeat.
+pub fn sample(seed: Int) -> Sample {
+  var rng = random.new(seed)
+  (pads, longest, size) = (rng.between(1, 6), rng.between(1, 9), rng.below(800))
+  var moves = List<Move>(), steps = List<Pad>()
+  for id in 0..rng.below(12) {
+    moves.push(Move { name: "m{id}", steps: random_steps(edit rng, 1 + rng.below(longest), pads) })
+  }
+
+  while steps.size < size {
+    steps.extend(random_steps(edit rng, rng.below(3), 6))
+    move = rng.choice(moves) else continue
+    steps.extend(move.steps.first_items(rng.between(1, 2 * longest)))
+  }
+
+  Sample { moves, steps }
+}
+
+pub fn random_steps(edit rng: random.Rng, count: Size, pads: Int) -> List<Pad> {
+  List.filled_by(count, _ => Pad(rng.below(pads)))
+}
