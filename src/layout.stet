@@ -1,0 +1,80 @@
+// The automaton as a compact table, which a dance walks through while the table counts its visits.
+// Walking never looks at a move. Landings are worked out from the counts afterward, so a step costs
+// the same however many moves it lands.
+import arrays
+import ./automaton { Automaton, State }
+import ./mat { Pad, pad_count }
+
+type RowNumber = u32
+
+// A row takes 32 bytes, or half a cache line. The count is in the row so that a step only touches
+// that one place in memory.
+data Row { next: [RowNumber; pad_count], departures: Int = 0 }
+
+pub type Table {
+  rows: List<Row>,
+  states: List<State>,  // The automaton's state for each row.
+  start: RowNumber,
+  current: RowNumber,
+}
+
+// The rows start in the order that the automaton made its states.
+pub fn Table.new(machine: Automaton) -> Table {
+  Table {
+    rows: machine.next.map(next => Row { next }),
+    states: List.filled_by(machine.next.size, state => State(state)),
+    start: automaton.start,
+    current: automaton.start,
+  }
+}
+
+// Returns the state that the steps so far have led to.
+pub fn Table.state(self) -> State { @states[@current] }
+
+pub fn Table.step(edit self, pad: Pad) {
+  claim never allocates
+
+  edit row = @rows[@current]
+  row.departures += 1
+  @current = row.next[pad]
+}
+
+// Takes the next piece of a dance.
+pub fn Table.feed(edit self, steps: [Pad]) {
+  claim never allocates
+
+  for pad in steps { @step(pad) }
+}
+
+// Returns how often the dance has been in each state, including where it began and where it is now.
+pub fn Table.visits(self) -> List<Int> {
+  var visits = List.filled(@rows.size, 0)
+  for number, row in @rows { visits[@states[number]] = row.departures }
+  visits[@state()] += 1
+  visits
+}
+
+// Forgets the dance so far, and keeps the order of the rows.
+pub fn Table.restart(edit self) {
+  for edit row in @rows { row.departures = 0 }
+  @current = @start
+}
+
+// Puts the rows that the dance so far has used most at the front, side by side. Ties keep their
+// order, so the states along a rarely danced move stay next to each other.
+pub fn Table.renumber(edit self) {
+  var order = List.filled_by(@rows.size, number => RowNumber(number))
+  order.sort_by_int(number => -@rows[number].departures)
+
+  var new_numbers = List.filled(order.size, RowNumber(0))
+  for new_number, number in order { new_numbers[number] = RowNumber(new_number) }
+
+  @rows = order.map(number => @rows[number].renumbered(new_numbers))
+  @states = order.map(number => @states[number])
+  @start = new_numbers[@start]
+  @current = new_numbers[@current]
+}
+
+fn Row.renumbered(self, new_numbers: [RowNumber]) -> Row {
+  Row { ..self, next: arrays.map(@next, number => new_numbers[number]) }
+}
