@@ -1,0 +1,73 @@
+// Scores a dance from how often each move was landed. It never sees the table or a row's number.
+import unicode
+import ./book { Move }
+import ./mat { Pad }
+
+// The bonus for each different move that was landed.
+const variety_points = 10
+
+// A move is worth a point for each step, and a point for each row and column that the feet cross.
+pub fn worth(steps: [Pad]) -> Int {
+  claim steps.size <= result <= 4 * steps.size
+
+  var points = steps.size
+  for at in 1..steps.size { points += mat.distance(steps[at - 1], steps[at]) }
+  points
+}
+
+// One step can land every move in the book, so products and totals may not fit in an Int.
+data Entry { move: read Move, landings: Int, points: i128 }
+
+pub type Scorecard {
+  steps: Int,
+  book_size: Size,
+  // The moves that were landed, by their points and then in the book's order.
+  entries: List<Entry>,
+}
+
+pub fn Scorecard.new(moves: [Move], landings: [Int], steps: Int) -> Scorecard {
+  require landings.size == moves.size
+
+  var entries = List<Entry>()
+  for id, count in landings {
+    if count == 0 { continue }
+    points = i128(count) * worth(moves[id].steps)
+    entries.push(Entry { move: moves[id], landings: count, points })
+  }
+
+  entries.sort_by(entry => -entry.points)
+  Scorecard { steps, book_size: moves.size, entries }
+}
+
+// Returns the totals, and a list of the `top` moves that earned the most.
+pub fn Scorecard.text(self, top: Size) -> Text {
+  best = @entries.first_items(top)
+  if best.is_empty() { return @totals() }
+
+  var rows: List<List<Text>> = [["Move", "Steps", "Worth", "Landed", "Points"]]
+  for entry in best {
+    steps = entry.move.steps
+    numbers = [i128(worth(steps)), entry.landings, entry.points].map(n => grouped(n))
+    rows.push([entry.move.name, mat.spell(steps)] + numbers)
+  }
+
+  @totals() + "\n" + unicode.format_table(rows, [:left, :left, :right, :right, :right])
+}
+
+fn Scorecard.totals(self) -> Text {
+  points = @entries.sum(entry => entry.points)
+  bonus = i128(@entries.size) * variety_points
+  unicode.format_table(
+    [
+      ["Steps danced", grouped(@steps)],
+      ["Moves landed", grouped(@entries.sum(entry => i128(entry.landings)))],
+      ["Different moves", "{grouped(@entries.size)} of {grouped(@book_size)}"],
+      ["Points for moves", grouped(points)],
+      ["Variety bonus", grouped(bonus)],
+      ["SCORE", grouped(points + bonus)],
+    ],
+    [:left, :right],
+  )
+}
+
+fn grouped(number: i128) -> Text { number.text().with_commas() }

@@ -1,0 +1,38 @@
+test "a move is worth its steps and the distance between them" {
+  expect worth(mat.decode("q")) == 1
+  expect worth(mat.decode("qqq")) == 3
+  expect worth(mat.decode("qeda")) == 4 + 2 + 1 + 2
+  expect worth(mat.decode("qdq")) == 3 + 3 + 3
+}
+
+test "the scorecard ranks moves by points, and ties in the book's order" {
+  moves = book.parse("Tap: qq\nMissed: d\nLeap: qd\nStomp: s")
+  expect Scorecard.new(moves, [3, 0, 1000, 6], 5000).text(10) == """
+    Steps danced       5,000
+    Moves landed       1,009
+    Different moves   3 of 4
+    Points for moves   5,012
+    Variety bonus         30
+    SCORE              5,042
+
+    Move   Steps  Worth  Landed  Points
+    Leap   qd         5   1,000   5,000
+    Tap    qq         2       3       6
+    Stomp  s          1       6       6
+
+    """
+}
+
+test "moves that aren't listed still count" {
+  moves = book.parse("Tap: qq\nLeap: qd")
+  card = Scorecard.new(moves, [1, 1], 3)
+  expect card.text(1).contains("Leap") and not card.text(1).contains("Tap")
+  expect card.text(1).starts_with(card.text(0)) and card.text(0).ends_with(" 27\n")
+}
+
+test "a score can be larger than an Int" {
+  most = Int.max_value()
+  expect Scorecard.new(book.parse("A: qq\nB: q"), [most, most], most)
+    .text(0)
+    .ends_with(" 27,670,116,110,564,327,441\n")
+}
