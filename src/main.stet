@@ -11,6 +11,7 @@ import ./scoring { Scorecard }
 // Spots and scores named moves in the steps from a dance mat.
 type Command =
   | judge(Judge)  // print a dance's scorecard
+  | spot(Spot)    // list each move that's landed, with its first and last step
 
 data Judge {
   book: cli.File,    // the moves, one on each line, as in "Box Step: qeda"
@@ -18,8 +19,14 @@ data Judge {
   top: Size = 10,    // how many of the best moves to list
 }
 
+data Spot {
+  book: cli.File,    // the moves, one on each line, as in "Box Step: qeda"
+  dance: cli.File?,  // the steps, which otherwise come from standard input
+}
+
 Command is cli.Cli
 Judge is cli.Cli { book as "BOOK", dance as "DANCE" }
+Spot is cli.Cli { book as "BOOK", dance as "DANCE" }
 
 fn judge(options: Judge) {
   moves = input.read_book(options.book.path())
@@ -31,9 +38,30 @@ fn judge(options: Judge) {
   io.with_stdout(add => add(card.text(options.top)))
 }
 
+fn spot(options: Spot) {
+  moves = input.read_book(options.book.path())
+  machine = Automaton.new(moves)
+  var dance = Dance.open(options.dance?.path()), walk = Table.new(machine), danced = 0, line = ""
+  while dance.next_piece() is some(steps) {
+    // The output is flushed after each piece, so a live dancer sees a move as it's landed.
+    io.with_stdout(add => {
+      for pad in steps {
+        walk.step(pad)
+        danced += 1
+        machine.each_landing(walk.state(), move => {
+          line.clear()
+          line.add("{danced - moves[move].steps.size + 1}-{danced} {moves[move].name}\n")
+          add(line)
+        })
+      }
+    })
+  }
+}
+
 fn run(command: Command) {
   match command {
     :judge(options) => judge(options)
+    :spot(options) => spot(options)
   }
 }
 

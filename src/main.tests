@@ -1,5 +1,7 @@
 // These tests run the real main on a simulated machine.
-import server/scenarios { CommandResult, run_command, write_file }
+import server/scenarios { CommandResult, run_command, start_command, write_file }
+import ./mat
+import ./plain
 
 const book_text = "# Three moves\nLong: qwqe\nInner: wq\nTap: qq\n"
 const dance_text = "qq qw\nqe\n"
@@ -54,5 +56,49 @@ test "a mistake is reported with its place, and nothing is scored" with scenario
     expect run_command("judge bad dance") == refusal(1, "bad: the book isn't UTF-8")
     expect run_command("judge book lost") == refusal(2, "lost: no such file or folder")
     expect run_command("judge book --top -1").exit_code == 2
+  })
+}
+
+test "spot lists each landing as it ends, longest first" with scenarios {
+  with_tool(() => {
+    expect run_command("spot book dance")
+      == CommandResult { stdout: "1-2 Tap\n2-3 Tap\n4-5 Inner\n3-6 Long\n" }
+  })
+}
+
+test "spot lists what was landed before a mistake" with scenarios {
+  with_tool(() => {
+    result = run_command("spot book", input: "qq!qq")
+    expect result.exit_code == 1 and result.stdout == "1-2 Tap\n"
+  })
+}
+
+fn plain_listing(sample: plain.Sample) -> Text {
+  var listing = ""
+  for landing in plain.landings(sample.moves, sample.steps) {
+    move = sample.moves[landing.move]
+    listing.add("{landing.end - move.steps.size + 1}-{landing.end} {move.name}\n")
+  }
+
+  listing
+}
+
+test "both commands agree with trying every move at every position" (seed: Int) with scenarios {
+  sample = plain.sample(seed)
+  counts = plain.counts(sample.moves, sample.steps)
+  card = Scorecard.new(sample.moves, counts, sample.steps.size)
+  with_tool(() => {
+    write_file("book", sample.moves.map(move => move.line()).join(""))
+    write_file("dance", mat.spell(sample.steps))
+    expect run_command("spot book dance") == CommandResult { stdout: plain_listing(sample) }
+    expect run_command("judge book dance --top 99") == CommandResult { stdout: card.text(99) }
+  })
+}
+
+test "a reader that goes away ends the tool with 141" with scenarios {
+  with_tool(() => {
+    process = start_command("spot book dance")
+    process.close_output()
+    expect process.wait_for_exit(1m) == 141
   })
 }
