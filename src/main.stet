@@ -4,6 +4,7 @@ import cli
 import io
 import system
 import ./automaton { Automaton }
+import ./choreographer
 import ./input { Dance }
 import ./layout { Table }
 import ./scoring { Scorecard }
@@ -12,6 +13,7 @@ import ./scoring { Scorecard }
 type Command =
   | judge(Judge)  // print a dance's scorecard
   | spot(Spot)    // list each move that's landed, with its first and last step
+  | book(Invent)  // make up a book of moves
 
 data Judge {
   book: cli.File,    // the moves, one on each line, as in "Box Step: qeda"
@@ -22,6 +24,11 @@ data Judge {
 data Spot {
   book: cli.File,    // the moves, one on each line, as in "Box Step: qeda"
   dance: cli.File?,  // the steps, which otherwise come from standard input
+}
+
+data Invent {
+  moves: Size = 20_000,  // how many moves to make up
+  seed: Int = 1,         // the same seed gives the same book
 }
 
 Command is cli.Cli
@@ -58,10 +65,17 @@ fn spot(options: Spot) {
   }
 }
 
+fn invent(options: Invent) {
+  io.with_stdout(add => {
+    for move in choreographer.invent_book(options.moves, options.seed) { add(move.line()) }
+  })
+}
+
 fn run(command: Command) {
   match command {
     :judge(options) => judge(options)
     :spot(options) => spot(options)
+    :book(options) => invent(options)
   }
 }
 

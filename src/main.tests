@@ -1,5 +1,6 @@
 // These tests run the real main on a simulated machine.
 import server/scenarios { CommandResult, run_command, start_command, write_file }
+import ./book
 import ./mat
 import ./plain
 
@@ -100,5 +101,12 @@ test "a reader that goes away ends the tool with 141" with scenarios {
     process = start_command("spot book dance")
     process.close_output()
     expect process.wait_for_exit(1m) == 141
+  })
+}
+
+test "book prints a book that can be read back" with scenarios {
+  with_tool(() => {
+    expect book.parse(run_command("book --moves 5 --seed 9").stdout)
+      == choreographer.invent_book(5, 9)
   })
 }
