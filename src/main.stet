@@ -5,15 +5,20 @@ import io
 import system
 import ./automaton { Automaton }
 import ./choreographer
+import ./dancer { Dancer }
 import ./input { Dance }
 import ./layout { Table }
+import ./mat
 import ./scoring { Scorecard }
+
+const steps_per_line = 80
 
 // Spots and scores named moves in the steps from a dance mat.
 type Command =
-  | judge(Judge)  // print a dance's scorecard
-  | spot(Spot)    // list each move that's landed, with its first and last step
-  | book(Invent)  // make up a book of moves
+  | judge(Judge)    // print a dance's scorecard
+  | spot(Spot)      // list each move that's landed, with its first and last step
+  | book(Invent)    // make up a book of moves
+  | dance(Perform)  // print the steps of a simulated dancer
 
 data Judge {
   book: cli.File,    // the moves, one on each line, as in "Box Step: qeda"
@@ -31,9 +36,18 @@ data Invent {
   seed: Int = 1,         // the same seed gives the same book
 }
 
+data Perform {
+  book: cli.File,                    // the moves that the dancer knows
+  steps: Size = 1_000_000,           // how many steps to dance
+  style: dancer.Style = :freestyle,  // favorite moves, all the moves, or none
+  dancer: Int = 1,                   // each dancer has different favorites
+  seed: Int = 1,                     // the same seed gives the same performance
+}
+
 Command is cli.Cli
 Judge is cli.Cli { book as "BOOK", dance as "DANCE" }
 Spot is cli.Cli { book as "BOOK", dance as "DANCE" }
+Perform is cli.Cli { book as "BOOK", style as "--style" }
 
 fn judge(options: Judge) {
   moves = input.read_book(options.book.path())
@@ -71,11 +85,28 @@ fn invent(options: Invent) {
   })
 }
 
+fn perform(options: Perform) {
+  moves = input.read_book(options.book.path())
+  var performer = Dancer.new(moves, options.style, options.dancer, options.seed), line = List<u8>()
+  io.with_stdout(add => {
+    for danced in 0..options.steps by steps_per_line {
+      line.clear()
+      for _ in 0..min(steps_per_line, options.steps - danced) {
+        line.push(mat.letter(performer.next_step()))
+      }
+
+      line.push('\n')
+      add(line)
+    }
+  })
+}
+
 fn run(command: Command) {
   match command {
     :judge(options) => judge(options)
     :spot(options) => spot(options)
     :book(options) => invent(options)
+    :dance(options) => perform(options)
   }
 }
 

@@ -1,7 +1,6 @@
 // These tests run the real main on a simulated machine.
 import server/scenarios { CommandResult, run_command, start_command, write_file }
 import ./book
-import ./mat
 import ./plain
 
 const book_text = "# Three moves\nLong: qwqe\nInner: wq\nTap: qq\n"
@@ -108,5 +107,14 @@ test "book prints a book that can be read back" with scenarios {
   with_tool(() => {
     expect book.parse(run_command("book --moves 5 --seed 9").stdout)
       == choreographer.invent_book(5, 9)
+  })
+}
+
+test "dance prints as many steps as were asked for" with scenarios {
+  steps = each(0, 1, 80, 161)
+  with_tool(() => {
+    printed = run_command("dance book --steps {steps} --style drill --dancer 2 --seed 3").stdout
+    var expected = Dancer.new(book.parse(book_text), :drill, 2, 3)
+    expect mat.decode(printed) == List.filled_by(steps, _ => expected.next_step())
   })
 }
