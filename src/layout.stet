@@ -5,6 +5,9 @@ import arrays
 import ./automaton { Automaton, State }
 import ./mat { Pad, pad_count }
 
+// How many stretches of a piece are walked side by side. More than 16 measured no faster.
+const lane_count = 16
+
 type RowNumber = u32
 
 // A row takes 32 bytes, or half a cache line. The count is in the row so that a step only touches
@@ -16,6 +19,7 @@ pub type Table {
   states: List<State>,  // The automaton's state for each row.
   start: RowNumber,
   current: RowNumber,
+  longest_move: Size,
 }
 
 // The rows start in the order that the automaton made its states.
@@ -25,6 +29,7 @@ pub fn Table.new(machine: Automaton) -> Table {
     states: List.filled_by(machine.next.size, state => State(state)),
     start: automaton.start,
     current: automaton.start,
+    longest_move: machine.longest_move,
   }
 }
 
@@ -43,7 +48,41 @@ pub fn Table.step(edit self, pad: Pad) {
 pub fn Table.feed(edit self, steps: [Pad]) {
   claim never allocates
 
-  for pad in steps { @step(pad) }
+  // `walk_lanes` has to look back by the longest move, and that mustn't reach past the piece.
+  lane_size = steps.size / lane_count
+  in_lanes = if lane_size > @longest_move { lane_size * lane_count } else { 0 }
+  if in_lanes > 0 { @walk_lanes(steps[..in_lanes]) }
+  for pad in steps[in_lanes..] { @step(pad) }
+}
+
+// A single walk spends its time waiting for each row to come from memory, so this cuts the steps
+// into equal lanes whose waits overlap. A state depends on no more steps than the longest move has,
+// so a lane finds its first row by replaying that many, without counting them.
+fn Table.walk_lanes(edit self, steps: [Pad]) {
+  require steps.size % lane_count == 0, steps.size / lane_count > @longest_move
+
+  lane_size = steps.size / lane_count
+  var lanes = [@current; lane_count]
+  for lane in 1..lane_count {
+    lanes[lane] = @row_after(steps[..lane * lane_size].last_items(@longest_move))
+  }
+
+  for at in 0..lane_size {
+    for lane in 0..lane_count {
+      edit row = @rows[lanes[lane]]
+      row.departures += 1
+      lanes[lane] = row.next[steps[lane * lane_size + at]]
+      @rows.prefetch(lanes[lane])
+    }
+  }
+
+  @current = lanes[lane_count - 1]
+}
+
+fn Table.row_after(self, steps: [Pad]) -> RowNumber {
+  var number = @start
+  for pad in steps { number = @rows[number].next[pad] }
+  number
 }
 
 // Returns how often the dance has been in each state, including where it began and where it is now.

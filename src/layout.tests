@@ -43,3 +43,22 @@ test "pieces, and renumbering between them, change nothing" (seed: Int) {
   expect pieces.visits() == whole.visits() and pieces.state() == whole.state()
   expect machine.count_landings(pieces.visits()) == plain.counts(sample.moves, sample.steps)
 }
+
+fn expect_lanes_match_steps(moves: [book.Move], steps: [Pad]) {
+  var fed = Table.new(Automaton.new(moves)), stepped = Table.new(Automaton.new(moves))
+  fed.feed(steps)
+  for pad in steps { stepped.step(pad) }
+  expect fed == stepped
+}
+
+test "walking in lanes leaves the table as single steps do" (seed: Int) {
+  sample = plain.sample(seed)
+  expect_lanes_match_steps(sample.moves, sample.steps)
+}
+
+test "the longest move is landed across the edges of lanes of every size" {
+  // The sizes run from too few for lanes to lanes of twice the move's length.
+  moves = book.parse(each("A: qqqqq", "A: qweas\nB: sq", "A: q", ""))
+  steps = mat.decode(each("qqqqq", "qweas").repeat(35))
+  for size in 0..=steps.size { expect_lanes_match_steps(moves, steps[..size]) }
+}
