@@ -48,3 +48,10 @@ pub fn Dance.next_piece(edit self) -> edit [Pad]? fails io.Error | Invalid {
   @steps_read += count
   @buffer[..count]
 }
+
+// Reads the next steps into a list, until it has at least `count` or the dance ends.
+pub fn Dance.read_ahead(edit self, count: Size) -> List<Pad> {
+  var steps = List<Pad>()
+  while steps.size < count and @next_piece() is some(piece) { steps.extend(piece) }
+  steps
+}

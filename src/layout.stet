@@ -93,6 +93,12 @@ pub fn Table.visits(self) -> List<Int> {
   visits
 }
 
+// Lays the rows out for the steps so far, which then count for nothing.
+pub fn Table.end_rehearsal(edit self) {
+  @renumber()
+  @restart()
+}
+
 // Forgets the dance so far, and keeps the order of the rows.
 pub fn Table.restart(edit self) {
   for edit row in @rows { row.departures = 0 }
@@ -101,7 +107,7 @@ pub fn Table.restart(edit self) {
 
 // Puts the rows that the dance so far has used most at the front, side by side. Ties keep their
 // order, so the states along a rarely danced move stay next to each other.
-pub fn Table.renumber(edit self) {
+fn Table.renumber(edit self) {
   var order = List.filled_by(@rows.size, number => RowNumber(number))
   order.sort_by_int(number => -@rows[number].departures)
 

@@ -15,8 +15,7 @@ test "a rehearsal of anything changes no state and no landing" (seed: Int, rehea
   machine = Automaton.new(sample.moves)
   var rehearsed = Table.new(machine), state = automaton.start
   rehearsed.feed(rehearsal)
-  rehearsed.renumber()
-  rehearsed.restart()
+  rehearsed.end_rehearsal()
   for pad in sample.steps {
     rehearsed.step(pad)
     state = machine.next[state][pad]

@@ -13,6 +13,9 @@ import ./scoring { Scorecard }
 
 const steps_per_line = 80
 
+// This much of a dance is held in memory, so that it can be walked more than once.
+const opening_size = 5_000_000
+
 // Spots and scores named moves in the steps from a dance mat.
 type Command =
   | judge(Judge)    // print a dance's scorecard
@@ -21,14 +24,16 @@ type Command =
   | dance(Perform)  // print the steps of a simulated dancer
 
 data Judge {
-  book: cli.File,    // the moves, one on each line, as in "Box Step: qeda"
-  dance: cli.File?,  // the steps, which otherwise come from standard input
-  top: Size = 10,    // how many of the best moves to list
+  book: cli.File,        // the moves, one on each line, as in "Box Step: qeda"
+  dance: cli.File?,      // the steps, which otherwise come from standard input
+  rehearsal: cli.File?,  // the steps to lay the table out for, instead of the dance's opening
+  top: Size = 10,        // how many of the best moves to list
 }
 
 data Spot {
-  book: cli.File,    // the moves, one on each line, as in "Box Step: qeda"
-  dance: cli.File?,  // the steps, which otherwise come from standard input
+  book: cli.File,        // the moves, one on each line, as in "Box Step: qeda"
+  dance: cli.File?,      // the steps, which otherwise come from standard input
+  rehearsal: cli.File?,  // the steps to lay the table out for
 }
 
 data Invent {
@@ -49,10 +54,26 @@ Judge is cli.Cli { book as "BOOK", dance as "DANCE" }
 Spot is cli.Cli { book as "BOOK", dance as "DANCE" }
 Perform is cli.Cli { book as "BOOK", style as "--style" }
 
+// Renumbers the table for the steps in a file, and leaves it ready for a dance.
+fn rehearse(edit walk: Table, path: Path) {
+  var rehearsal = Dance.open(path)
+  while rehearsal.next_piece() is some(steps) { walk.feed(steps) }
+  walk.end_rehearsal()
+}
+
 fn judge(options: Judge) {
   moves = input.read_book(options.book.path())
   machine = Automaton.new(moves)
   var dance = Dance.open(options.dance?.path()), walk = Table.new(machine)
+  if options.rehearsal is some(file) { rehearse(edit walk, file.path()) }
+
+  opening = dance.read_ahead(opening_size)
+  if options.rehearsal is none {
+    walk.feed(opening[..min(opening.size, opening_size) / 5])
+    walk.end_rehearsal()
+  }
+
+  walk.feed(opening)
   while dance.next_piece() is some(steps) { walk.feed(steps) }
 
   card = Scorecard.new(moves, machine.count_landings(walk.visits()), dance.steps_read)
@@ -63,6 +84,8 @@ fn spot(options: Spot) {
   moves = input.read_book(options.book.path())
   machine = Automaton.new(moves)
   var dance = Dance.open(options.dance?.path()), walk = Table.new(machine), danced = 0, line = ""
+  if options.rehearsal is some(file) { rehearse(edit walk, file.path()) }
+
   while dance.next_piece() is some(steps) {
     // The output is flushed after each piece, so a live dancer sees a move as it's landed.
     io.with_stdout(add => {

@@ -90,8 +90,23 @@ test "both commands agree with trying every move at every position" (seed: Int) 
   with_tool(() => {
     write_file("book", sample.moves.map(move => move.line()).join(""))
     write_file("dance", mat.spell(sample.steps))
-    expect run_command("spot book dance") == CommandResult { stdout: plain_listing(sample) }
-    expect run_command("judge book dance --top 99") == CommandResult { stdout: card.text(99) }
+    write_file("other", mat.spell(plain.sample(seed ^ 1).steps))
+    for rehearsal in ["", " --rehearsal dance", " --rehearsal other"] {
+      expect run_command("spot book dance{rehearsal}")
+        == CommandResult { stdout: plain_listing(sample) }
+      expect run_command("judge book dance --top 99{rehearsal}")
+        == CommandResult { stdout: card.text(99) }
+    }
+  })
+}
+
+test "a rehearsal earns nothing, and no move carries over from it" with scenarios {
+  with_tool(() => {
+    write_file("warmup", "qwqe qq")
+    expect run_command("judge book dance --rehearsal warmup") == CommandResult { stdout: scorecard }
+    write_file("warmup", "q?")
+    expect run_command("judge book dance --rehearsal warmup")
+      == refusal(1, "warmup: step 2 is '?', but the pads are q, w, e, a, s and d")
   })
 }
 
