@@ -7,6 +7,7 @@ import ./mat { Pad, pad_count }
 
 // How many stretches of a piece are walked side by side. More than 16 measured no faster.
 const lane_count = 16
+const rows_per_line = 2
 
 type RowNumber = u32
 
@@ -91,6 +92,22 @@ pub fn Table.visits(self) -> List<Int> {
   for number, row in @rows { visits[@states[number]] = row.departures }
   visits[@state()] += 1
   visits
+}
+
+// Returns the fewest cache lines that hold the rows for this share of the steps so far.
+pub fn Table.busy_lines(self, percent: Int) -> Size {
+  require 0 <= percent <= 100
+
+  var lines = @rows.chunks(rows_per_line).map(line => line.sum(row => row.departures))
+  lines.sort_by_int(steps => -steps)
+  wanted = (lines.sum() * percent).ceil_div(100)
+  var count: Size = 0, covered = 0
+  while covered < wanted {
+    covered += lines[count]
+    count += 1
+  }
+
+  count
 }
 
 // Lays the rows out for the steps so far, which then count for nothing.

@@ -61,3 +61,10 @@ test "the longest move is landed across the edges of lanes of every size" {
   steps = mat.decode(each("qqqqq", "qweas").repeat(35))
   for size in 0..=steps.size { expect_lanes_match_steps(moves, steps[..size]) }
 }
+
+test "busy lines are counted from the busiest" {
+  var walk = Table.new(Automaton.new(book.parse("A: qwe\nB: sd")))
+  expect walk.busy_lines(90) == 0
+  walk.feed(mat.decode("qsdsdsdsda"))  // The three lines have 2, 0 and 8 of the steps.
+  expect [80, 81, 100].map(percent => walk.busy_lines(percent)) == [1, 2, 2]
+}

@@ -9,6 +9,7 @@ import ./dancer { Dancer }
 import ./input { Dance }
 import ./layout { Table }
 import ./mat
+import ./race
 import ./scoring { Scorecard }
 
 const steps_per_line = 80
@@ -18,7 +19,7 @@ const opening_size = 5_000_000
 
 // Spots and scores named moves in the steps from a dance mat.
 type Command =
-  | judge(Judge)    // print a dance's scorecard
+  | judge(Judge)    // print a dance's scorecard, and time the table
   | spot(Spot)      // list each move that's landed, with its first and last step
   | book(Invent)    // make up a book of moves
   | dance(Perform)  // print the steps of a simulated dancer
@@ -67,9 +68,13 @@ fn judge(options: Judge) {
   var dance = Dance.open(options.dance?.path()), walk = Table.new(machine)
   if options.rehearsal is some(file) { rehearse(edit walk, file.path()) }
 
+  // With no rehearsal, the first fifth of the opening serves as one. Those steps aren't timed,
+  // since they would flatter the renumbered table.
   opening = dance.read_ahead(opening_size)
+  sample = opening.first_items(opening_size)
+  rehearsed = if options.rehearsal is none { sample.size / 5 } else { 0 }
   if options.rehearsal is none {
-    walk.feed(opening[..min(opening.size, opening_size) / 5])
+    walk.feed(sample[..rehearsed])
     walk.end_rehearsal()
   }
 
@@ -78,6 +83,7 @@ fn judge(options: Judge) {
 
   card = Scorecard.new(moves, machine.count_landings(walk.visits()), dance.steps_read)
   io.with_stdout(add => add(card.text(options.top)))
+  io.print_error("\n" + race.report(Table.new(machine), walk, sample[rehearsed..]))
 }
 
 fn spot(options: Spot) {

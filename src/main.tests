@@ -25,14 +25,18 @@ fn with_tool(scene: fn()) {
   scenarios.run(main, autostart: false, files: [("book", book_text), ("dance", dance_text)], scene)
 }
 
+fn judged(card: Str) -> CommandResult {
+  CommandResult { stdout: card, stderr: "\nThe dance is too short to time the table.\n" }
+}
+
 fn refusal(exit_code: u8, message: Str) -> CommandResult {
   CommandResult { exit_code, stderr: "dancemat: {message}\n" }
 }
 
 test "judge scores a dance from a file or standard input" with scenarios {
   with_tool(() => {
-    expect run_command("judge book dance") == CommandResult { stdout: scorecard }
-    expect run_command("judge book", input: dance_text) == CommandResult { stdout: scorecard }
+    expect run_command("judge book dance") == judged(scorecard)
+    expect run_command("judge book", input: dance_text) == judged(scorecard)
     expect run_command("judge book dance --top 1").stdout.ends_with("1       8\n")
   })
 }
@@ -94,8 +98,7 @@ test "both commands agree with trying every move at every position" (seed: Int) 
     for rehearsal in ["", " --rehearsal dance", " --rehearsal other"] {
       expect run_command("spot book dance{rehearsal}")
         == CommandResult { stdout: plain_listing(sample) }
-      expect run_command("judge book dance --top 99{rehearsal}")
-        == CommandResult { stdout: card.text(99) }
+      expect run_command("judge book dance --top 99{rehearsal}") == judged(card.text(99))
     }
   })
 }
@@ -103,10 +106,19 @@ test "both commands agree with trying every move at every position" (seed: Int) 
 test "a rehearsal earns nothing, and no move carries over from it" with scenarios {
   with_tool(() => {
     write_file("warmup", "qwqe qq")
-    expect run_command("judge book dance --rehearsal warmup") == CommandResult { stdout: scorecard }
+    expect run_command("judge book dance --rehearsal warmup") == judged(scorecard)
     write_file("warmup", "q?")
     expect run_command("judge book dance --rehearsal warmup")
       == refusal(1, "warmup: step 2 is '?', but the pads are q, w, e, a, s and d")
+  })
+}
+
+test "the table is timed on steps that it wasn't rehearsed on" with scenarios {
+  with_tool(() => {
+    write_file("long", "qwqe".repeat(5000))
+    expect run_command("judge book long").stderr.contains("Timing of 16,000 steps")
+    expect run_command("judge book long --rehearsal dance").stderr
+      .contains("Timing of 20,000 steps")
   })
 }
 

@@ -1,0 +1,47 @@
+import ./automaton { Automaton }
+import ./book
+
+fn runner(microseconds: [Int], busy_lines: Size = 1) -> Runner {
+  Runner { times: microseconds.map(n => n * 1us), busy_lines }
+}
+
+fn verdict(before: [Int], after: [Int]) -> Text {
+  Race { steps: 10_000, before: runner(before), after: runner(after) }.verdict()
+}
+
+test "the report gives each table's median, which one slow round doesn't move" {
+  before = runner([40, 41, 39, 40, 40, 900, 40, 42, 38, 40, 40], 12_000)
+  after = runner([30, 30, 31, 29, 30, 30, 30, 30, 500, 30, 30], 900)
+  expect Race { steps: 10_000, before, after }.text() == """
+    Timing of 10,000 steps, as the median of 11 rounds
+    Table       ns a step  Cache lines for 90% of steps
+    As built         4.00                        12,000
+    Renumbered       3.00                           900
+    Renumbering helped: it took 25.0% less time, and won 10 of 11 rounds.
+    """
+}
+
+test "a loss, a tie and noise are reported as such" {
+  expect verdict([40; 11], [50; 11])
+    == "Renumbering hurt: it took 25.0% more time, and won 0 of 11 rounds."
+  expect verdict([40; 11], [40; 11])
+    == "No clear difference: it took 0.0% less time, and won 0 of 11 rounds."
+  expect verdict([40; 11], [30, 30, 30, 30, 50, 30, 30, 30, 50, 30, 30])
+    == "No clear difference: it took 25.0% less time, and won 9 of 11 rounds."
+  expect verdict([40; 11], [0; 11]) == "The clock is too coarse to tell them apart."
+}
+
+test "each table is raced on the same steps, whatever it had counted" {
+  // As built, the two busy states are on different cache lines.
+  before = Table.new(Automaton.new(book.parse("A: qq\nB: ww")))
+  steps = mat.decode("q".repeat(5000) + "w".repeat(5000))
+  var after = copy before
+  after.feed(steps)
+  after.end_rehearsal()
+  after.feed(mat.decode("a".repeat(50_000)))
+
+  lines = report(before, after, steps).lines().map(line => Text(line))
+  expect lines[2].starts_with("As built") and lines[2].ends_with(" 2")
+  expect lines[3].starts_with("Renumbered") and lines[3].ends_with(" 1")
+  expect report(before, after, steps[1..]) == "The dance is too short to time the table."
+}
