@@ -13,7 +13,7 @@ type RowNumber = u32
 
 // A row takes 32 bytes, or half a cache line. The count is in the row so that a step only touches
 // that one place in memory.
-data Row { next: [RowNumber; pad_count], departures: Int = 0 }
+data Row { next: [RowNumber; pad_count], departures: Size = 0 }
 
 pub type Table {
   rows: List<Row>,
@@ -23,8 +23,24 @@ pub type Table {
   longest_move: Size,
 }
 
+// Whether each pad leads from each row to a row for the state that the automaton would go to.
+spec fn Table.follows(self, machine: Automaton) -> Bool {
+  @states.size == @rows.size and every number in 0..@rows.size {
+    @states[number] < machine.next.size and every pad in 0..pad_count {
+      @rows[number].next[pad] < @rows.size
+        and @states[@rows[number].next[pad]] == machine.next[@states[number]][pad]
+    }
+  }
+}
+
 // The rows start in the order that the automaton made its states.
 pub fn Table.new(machine: Automaton) -> Table {
+  claim if every next in machine.next {
+    every state in next { state < machine.next.size }
+  } {
+    result.follows(machine)
+  }
+
   Table {
     rows: machine.next.map(next => Row { next }),
     states: List.filled_by(machine.next.size, state => State(state)),
@@ -39,6 +55,11 @@ pub fn Table.state(self) -> State { @states[@current] }
 
 pub fn Table.step(edit self, pad: Pad) {
   claim never allocates
+  claim every machine: Automaton {
+    if (old self).follows(machine) {
+      @follows(machine) and @states[@current] == machine.next[old @states[@current]][pad]
+    }
+  }
 
   edit row = @rows[@current]
   row.departures += 1
@@ -125,18 +146,86 @@ pub fn Table.restart(edit self) {
 // Puts the rows that the dance so far has used most at the front, side by side. Ties keep their
 // order, so the states along a rarely danced move stay next to each other.
 fn Table.renumber(edit self) {
-  var order = List.filled_by(@rows.size, number => RowNumber(number))
-  order.sort_by_int(number => -@rows[number].departures)
+  // The table follows the same automaton as before, from the same states.
+  claim every machine: Automaton {
+    if (old self).follows(machine) { @follows(machine) }
+  }
 
-  var new_numbers = List.filled(order.size, RowNumber(0))
-  for new_number, number in order { new_numbers[number] = RowNumber(new_number) }
+  claim if old (@states.size == @rows.size) {
+    @states[@current] == old @states[@current] and @states[@start] == old @states[@start]
+  }
+
+  // Every row is kept, with its own state and count.
+  claim @rows.size == old @rows.size
+  claim every was in 0..@rows.size {
+    any now in 0..@rows.size {
+      @states[now] == (old @states)[was] and @rows[now].departures == (old @rows)[was].departures
+    }
+  }
+
+  // The busiest rows come first.
+  claim every number in 1..@rows.size { @rows[number - 1].departures >= @rows[number].departures }
+
+  order = busiest_first(@rows)
+  new_numbers = positions_in(order)
+  prove every number in 0..@rows.size {
+    new_numbers[number] < order.size and order[new_numbers[number]] == number
+  }
 
   @rows = order.map(number => @rows[number].renumbered(new_numbers))
   @states = order.map(number => @states[number])
   @start = new_numbers[@start]
   @current = new_numbers[@current]
+  prove every was in 0..@rows.size {
+    @states[new_numbers[was]] == (old @states)[was]
+      and @rows[new_numbers[was]].departures == (old @rows)[was].departures
+  }
+}
+
+fn busiest_first(rows: [Row]) -> List<RowNumber> {
+  claim result.size == rows.size
+  claim every number in result { number < rows.size }
+  claim every number in 0..rows.size {
+    any listed in result { listed == number }
+  }
+
+  claim every at in 1..result.size {
+    rows[result[at - 1]].departures >= rows[result[at]].departures
+  }
+
+  var order = List.filled_by(rows.size, number => RowNumber(number))
+  spec unsorted = order
+  order.sort_by_int(number => -rows[number].departures)
+  prove every number in 0..rows.size { unsorted[number] == number and order.has(unsorted[number]) }
+  prove every number in order { number < rows.size }
+  order
+}
+
+// Returns where each number is in the list.
+fn positions_in(order: [RowNumber]) -> List<RowNumber> {
+  claim result.size == order.size
+  claim every number in order {
+    number < order.size and result[number] < order.size and order[result[number]] == number
+  }
+
+  var positions = List.filled(order.size, RowNumber(0))
+  for at, number in order {
+    invariant positions.size == order.size
+    invariant every done in order[..at] {
+      done < order.size and positions[done] < order.size and order[positions[done]] == done
+    }
+
+    positions[number] = RowNumber(at)
+  }
+
+  positions
 }
 
 fn Row.renumbered(self, new_numbers: [RowNumber]) -> Row {
+  claim result.departures == @departures
+  claim every pad in 0..pad_count {
+    @next[pad] < new_numbers.size and result.next[pad] == new_numbers[@next[pad]]
+  }
+
   Row { ..self, next: arrays.map(@next, number => new_numbers[number]) }
 }
