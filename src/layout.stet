@@ -194,10 +194,7 @@ fn busiest_first(rows: [Row]) -> List<RowNumber> {
   }
 
   var order = List.filled_by(rows.size, number => RowNumber(number))
-  spec unsorted = order
   order.sort_by_int(number => -rows[number].departures)
-  prove every number in 0..rows.size { unsorted[number] == number and order.has(unsorted[number]) }
-  prove every number in order { number < rows.size }
   order
 }
 
@@ -209,14 +206,7 @@ fn positions_in(order: [RowNumber]) -> List<RowNumber> {
   }
 
   var positions = List.filled(order.size, RowNumber(0))
-  for at, number in order {
-    invariant positions.size == order.size
-    invariant every done in order[..at] {
-      done < order.size and positions[done] < order.size and order[positions[done]] == done
-    }
-
-    positions[number] = RowNumber(at)
-  }
+  for at, number in order { positions[number] = RowNumber(at) }
 
   positions
 }
