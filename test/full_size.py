@@ -1,0 +1,73 @@
+#!/usr/bin/env python3
+"""Runs the built program on 20,000 moves and 50 million steps, and checks it against plain Python."""
+import collections
+import os
+import re
+import subprocess
+import time
+
+PROGRAM = os.environ["PROGRAM"]
+PLACES = {pad: divmod(at, 3) for at, pad in enumerate("qweasd")}
+
+
+def run(arguments, save=None, stdin=None):
+    result = subprocess.run([PROGRAM, *arguments.split()], input=stdin, capture_output=True, text=True)
+    assert result.returncode == 0, result.stderr
+    if save:
+        with open(save, "w") as file:
+            file.write(result.stdout)
+    return result
+
+
+def worth(steps):
+    places = [PLACES[pad] for pad in steps]
+    return len(steps) + sum(abs(a - c) + abs(b - d) for (a, b), (c, d) in zip(places, places[1:]))
+
+
+def landed_counts(scorecard):
+    rows = [re.split(r"  +", line) for line in scorecard.split("\n\n")[1].splitlines()[1:]]
+    return {row[1]: int(row[3].replace(",", "")) for row in rows}
+
+
+def check_every_landing(names, style):
+    steps = run(f"dance book --steps 200000 --style {style} --seed 5", save=style).stdout.replace("\n", "")
+    lengths = sorted({len(move) for move in names}, reverse=True)
+    found = [
+        (end, steps[end - length : end])
+        for end in range(len(steps) + 1)
+        for length in lengths
+        if length <= end and steps[end - length : end] in names
+    ]
+    listing = "".join(f"{end - len(move) + 1}-{end} {names[move]}\n" for end, move in found)
+    assert run(f"spot book {style} --rehearsal long").stdout == listing
+
+    counts = collections.Counter(move for _, move in found)
+    score = sum(count * worth(move) + 10 for move, count in counts.items())
+    scorecard = run(f"judge book {style} --top 20000").stdout
+    assert landed_counts(scorecard) == counts
+    assert re.search(rf"^SCORE +{score:,}$", scorecard, re.MULTILINE)
+
+
+def check_long_dance(text):
+    started = time.monotonic()
+    result = run("judge book long --top 20000")
+    assert time.monotonic() - started < 20, "50 million steps should take seconds"
+    assert re.search(r"^Steps danced +50,000,000$", result.stdout, re.MULTILINE)
+    assert re.search(r"^Renumbered +\d+\.\d\d ", result.stderr, re.MULTILINE)
+
+    # A pipe, and the lack of line breaks, cut the steps at other places.
+    steps = text.replace("\n", "")
+    assert run("judge book --top 20000 --rehearsal wild", stdin=steps).stdout == result.stdout
+
+    # Python is too slow to count every move in a dance this long.
+    for move, count in list(landed_counts(result.stdout).items())[::4000]:
+        assert len(re.findall(f"(?={move})", steps)) == count
+
+
+book = run("book --moves 20000", save="book").stdout
+names = {move: name for name, move in (line.split(": ") for line in book.splitlines())}
+assert len(names) == 20000
+long_dance = run("dance book --steps 50000000", save="long").stdout
+for style in ["freestyle", "drill", "wild"]:
+    check_every_landing(names, style)
+check_long_dance(long_dance)
