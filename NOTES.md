@@ -9,3 +9,17 @@ None. SPEC.md leaves the mat, the moves, the dancers and the scoring to the buil
 3. My steps get the same result whether they arrive in pieces or all at once.
 4. Judging allocates nothing per step, and tens of millions of steps against twenty thousand moves take seconds at most.
 5. The timing says what was measured, even when renumbering made no difference or made things slower.
+
+## Other rules
+- A book is UTF-8. Its blank lines, and lines that start with #, are skipped.
+- A move's name ends at the last colon on its line, and control characters in it are shown as U+FFFD.
+- A move needs a name and at least one step. An empty book or dance is allowed, and scores 0.
+- Each line of a book is its own move, even if it repeats another's name or steps, and each gets credit.
+- Pads are lower-case letters. Any other character in a dance, apart from white space, is a mistake: `judge` scores nothing, and `spot` stops after listing what was landed before it.
+- `spot` lists landings by their last step, then longest first, then in the book's order. It prints them as the steps arrive, and only renumbers if it's given `--rehearsal`.
+- The scorecard lists the 10 moves that earned most, or `--top N`, with ties in the book's order. Its totals cover all the moves.
+- Steps in a `--rehearsal` file earn nothing, and no move carries over from them into the dance. A dance's own opening is scored in full.
+- The table is only timed on 10,000 steps or more. Renumbering is said to have helped or hurt only if it won or lost at least 10 of the 11 rounds.
+- A made-up book never repeats a name or a run of steps. The same options always give the same book or dance.
+- A book whose automaton needs more than 2^32 states is refused.
+- The exit code is 1 for a mistake in a book or a dance, and 2 for a wrong option or a file or stream that fails.
