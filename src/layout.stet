@@ -1,7 +1,6 @@
 // The automaton as a compact table, which a dance walks through while the table counts its visits.
 // Walking never looks at a move. Landings are worked out from the counts afterward, so a step costs
 // the same however many moves it lands.
-import arrays
 import ./automaton { Automaton, State }
 import ./mat { Pad, pad_count }
 
@@ -217,5 +216,7 @@ fn Row.renumbered(self, new_numbers: [RowNumber]) -> Row {
     @next[pad] < new_numbers.size and result.next[pad] == new_numbers[@next[pad]]
   }
 
-  Row { ..self, next: arrays.map(@next, number => new_numbers[number]) }
+  var next = @next
+  for pad in 0..pad_count { next[pad] = new_numbers[@next[pad]] }
+  Row { ..self, next }
 }
