@@ -15,3 +15,14 @@ code=0
 echo qx | "$PROGRAM" judge book 2> error || code=$?
 [ "$code" = 1 ]
 grep -q "step 2 is 'x'" error
+
+# This dancer won't take the last step until the first move has been spotted.
+mkfifo spotted
+{ printf qq; timeout 20 cat spotted > first; printf q; } | "$PROGRAM" spot book | {
+  read -r line
+  [ "$line" = '1-2 Tap' ]
+  timeout 20 sh -c 'echo seen > spotted'
+  cat > rest
+}
+grep -qx seen first
+grep -qx '2-3 Tap' rest
