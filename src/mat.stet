@@ -2,6 +2,7 @@
 //
 //     q w e
 //     a s d
+import masks
 
 pub const pad_count = 6
 const letters = "qweasd"
@@ -30,29 +31,65 @@ pub fn NotAPad.message(self) -> Text {
   "step {@steps_before + 1} is {shown}, but the pads are q, w, e, a, s and d"
 }
 
-// What a byte of input means. A byte that isn't a step has pad 0.
-data Meaning { pad: Pad = 0, is_step: Bool = false, is_mistake: Bool = false }
+// The letters differ in their low five bits, so those pick the only pad that a byte could be.
+// Tables this small are read by vector shuffles.
+const likely_pads: [Pad; 32] = likely_pad_table()
+const likely_letters: [u8; 32] = likely_letter_table()
 
-const meanings: List<Meaning> = List.filled_by(256, byte => meaning_of(u8(byte)))
+fn likely_pad_table() -> [Pad; 32] {
+  var pads = [Pad(0); 32]
+  for pad, byte in letters.bytes { pads[byte & 31] = Pad(pad) }
+  pads
+}
 
-fn meaning_of(byte: u8) -> Meaning {
-  if letters.find(byte) is some(pad) { return Meaning { pad: Pad(pad), is_step: true } }
-  Meaning { is_mistake: not byte.is_space() }
+fn likely_letter_table() -> [u8; 32] {
+  var bytes = [letters[0]; 32]
+  for byte in letters.bytes { bytes[byte & 31] = byte }
+  bytes
+}
+
+inline fn is_step(byte: u8) -> Bool { likely_letters[byte & 31] == byte }
+
+const block_size = 64
+
+// Bytes that aren't steps are stored too, for the caller to overwrite.
+inline fn decode_block(text: [u8], edit steps: [Pad]) {
+  require text.size == block_size, steps.size == block_size
+
+  for at in 0..block_size { steps[at] = likely_pads[text[at] & 31] }
 }
 
 // Writes the steps that the text spells to the front of `steps`, and returns how many there are.
-pub fn decode_into(text: [u8], edit steps: [Pad]) -> Size {
+pub simd fn decode_into(text: [u8], edit steps: [Pad]) -> Size {
   require steps.size >= text.size
   claim never allocates
 
-  var count: Size = 0
-  for byte in text {
-    meaning = meanings[byte]
-    if meaning.is_mistake { fail NotAPad { byte, steps_before: count } }
+  // Each gap in a block is closed by decoding a block's worth again, from just after it.
+  var at: Size = 0, gaps: Size = 0
+  while at + 2 * block_size <= text.size {
+    block = text[at..at + block_size]
+    decode_block(block, edit steps[at - gaps..at - gaps + block_size])
+    var others = masks.bitmask_x64(k => not is_step(block[k]))
+    while others != 0 {
+      gap = at + masks.first_set_bit(others)
+      count = gap - gaps
+      if not text[gap].is_space() { fail NotAPad { byte: text[gap], steps_before: count } }
+      decode_block(text[gap + 1..gap + 1 + block_size], edit steps[count..count + block_size])
+      gaps += 1
+      others = masks.clear_first_set_bit(others)
+    }
 
-    // White space is stored too, and then overwritten, so that it needs no branch.
-    steps[count] = meaning.pad
-    count += Int(meaning.is_step)
+    at += block_size
+  }
+
+  var count: Size = at - gaps
+  for byte in text[at..] {
+    if is_step(byte) {
+      steps[count] = likely_pads[byte & 31]
+      count += 1
+    } else if not byte.is_space() {
+      fail NotAPad { byte, steps_before: count }
+    }
   }
 
   count
