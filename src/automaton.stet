@@ -16,6 +16,7 @@ pub data TooManyStates {}
 // chains take one link for each move, however deeply moves are nested.
 pub type Automaton {
   pub readonly next: List<[State; pad_count]>,
+  pub readonly last_pads: List<Pad>,  // The pad of every step into each state but the start.
   pub readonly longest_move: Size,
   first_in_chain: List<Size?>,  // by state
   next_in_chain: List<Size?>,   // by move
@@ -27,6 +28,7 @@ pub fn Automaton.new(moves: [Move]) -> Automaton {
   longest_first.sort_by_int(move => -moves[move].steps.size)
   var automaton = Automaton {
     next: [[start; pad_count]],
+    last_pads: [0],
     longest_move: moves.map(move => move.steps.size).max() else 0,
     first_in_chain: [none],
     next_in_chain: moves.map(_ => none),
@@ -54,6 +56,7 @@ fn Automaton.add_path(edit self, steps: [Pad]) -> State {
     if @next[state][pad] == start {
       @next[state][pad] = State.of(@next.size) else fail TooManyStates {}
       @next.push([start; pad_count])
+      @last_pads.push(pad)
       @first_in_chain.push(none)
     }
 
@@ -92,6 +95,9 @@ fn Automaton.extend_chain(edit self, state: State, tail: Size?) {
   @next_in_chain[last] = tail
 }
 
+// Returns whether a step into this state lands a move.
+pub fn Automaton.lands(self, state: State) -> Bool { @first_in_chain[state] is not none }
+
 // Calls `visit` with each move that a step into this state lands, from the longest to the shortest.
 // Moves with the same steps come in the book's order.
 pub fn Automaton.each_landing<E>(self, state: State, visit: fn(Size) fails E) {
@@ -102,14 +108,14 @@ pub fn Automaton.each_landing<E>(self, state: State, visit: fn(Size) fails E) {
   }
 }
 
-// Returns how often each move was landed, given how often each state was visited. It takes the same
-// time however many landings there were.
-pub fn Automaton.count_landings(self, visits: [Int]) -> List<Int> {
-  require visits.size == @next.size
+// Returns how often each move was landed, given how often each of `states` was visited. It takes
+// the same time however many landings there were.
+pub fn Automaton.count_landings(self, states: [State], visits: [Int]) -> List<Int> {
+  require visits.size == states.size
 
   var landings = List.filled(@next_in_chain.size, 0)
-  for state, first in @first_in_chain {
-    if first is some(move) { landings[move] += visits[state] }
+  for at, state in states {
+    if @first_in_chain[state] is some(move) { landings[move] += visits[at] }
   }
 
   for move in @longest_first {

@@ -10,7 +10,8 @@ fn expect_plain_answers(moves: [Move], steps: [Pad]) {
   }
 
   expect found == plain.landings(moves, steps)
-  expect automaton.count_landings(visits) == plain.counts(moves, steps)
+  states = List.filled_by(visits.size, number => State(number))
+  expect automaton.count_landings(states, visits) == plain.counts(moves, steps)
 }
 
 test "the plain version finds moves that overlap, nest and repeat" {

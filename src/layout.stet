@@ -1,222 +1,171 @@
-// The automaton as a compact table, which a dance walks through while the table counts its visits.
-// Walking never looks at a move. Landings are worked out from the counts afterward, so a step costs
-// the same however many moves it lands.
+// The automaton as a compact table, whose rows can be renumbered by how often a dance visits them.
+//
+// Every step into a state is on the same pad, so a transition needn't store that. Rows come in
+// blocks of six, one for each pad that leads to them, and a cell only names the block. That lets 16
+// bits reach 393,216 rows, and keeps the table for 20,000 moves within a core's own cache.
+//
+// The rows that land a move come before those that don't, so a row's number says which kind it is.
+// Each kind is ranked outward from the divide, which puts the busiest rows of all in the middle.
 import ./automaton { Automaton, State }
 import ./mat { Pad, pad_count }
 
-// How many stretches of a piece are walked side by side. More than 16 measured no faster.
-const lane_count = 16
-const rows_per_line = 2
+pub type RowNumber = Size
+type Block = u32
 
-type RowNumber = u32
+const narrow_blocks = 1 << 16
 
-// A row takes 32 bytes, or half a cache line. The count is in the row so that a step only touches
-// that one place in memory.
-data Row { next: [RowNumber; pad_count], departures: Size = 0 }
+// Each row has a cell for each pad.
+pub type Cells = narrow(List<u16>) | wide(List<Block>)
 
 pub type Table {
-  rows: List<Row>,
-  states: List<State>,  // The automaton's state for each row.
-  start: RowNumber,
-  current: RowNumber,
-  longest_move: Size,
+  pub readonly cells: Cells,
+  // The automaton's state for each row. A row that no state needs is another copy of the start.
+  pub readonly states: List<State>,
+  pub readonly landing_blocks: Size,
+  pub readonly start: RowNumber,
+  pub readonly longest_move: Size,
 }
 
 // Whether each pad leads from each row to a row for the state that the automaton would go to.
 spec fn Table.follows(self, machine: Automaton) -> Bool {
-  @states.size == @rows.size and every number in 0..@rows.size {
-    @states[number] < machine.next.size and every pad in 0..pad_count {
-      @rows[number].next[pad] < @rows.size
-        and @states[@rows[number].next[pad]] == machine.next[@states[number]][pad]
+  @cell_count() == @states.size * pad_count and every row in 0..@states.size {
+    @states[row] < machine.next.size and every pad in 0..pad_count {
+      @next(row, Pad(pad)) < @states.size
+        and @states[@next(row, Pad(pad))] == machine.next[@states[row]][pad]
     }
   }
 }
 
-// The rows start in the order that the automaton made its states.
-pub fn Table.new(machine: Automaton) -> Table {
-  claim if every next in machine.next {
-    every state in next { state < machine.next.size }
-  } {
-    result.follows(machine)
+// The rows are ranked in the order that the automaton made its states. Only tests pass
+// `most_narrow`, to get wide cells from a small book.
+pub fn Table.new(machine: Automaton, most_narrow: Size = narrow_blocks) -> Table {
+  tested claim result.follows(machine) and result.states[result.start] == automaton.start
+
+  // Any pad may lead back to the start, so it has a whole block.
+  var landing = [0; pad_count]
+  var others = [1; pad_count]
+  var blocks = List.filled(machine.next.size, Block(0))
+  for state in 1..machine.next.size {
+    edit taken = if machine.lands(State(state)) { landing } else { others }
+    pad = machine.last_pads[state]
+    blocks[state] = Block(taken[pad])
+    taken[pad] += 1
+  }
+
+  landing_blocks = landing.max() else 0
+  block_count = landing_blocks + (others.max() else 0)
+  var states = List.filled(block_count * pad_count, automaton.start)
+  for state, edit block in blocks {
+    block = ranked_block(landing_blocks, machine.lands(State(state)), block)
+    states[row_in(block, machine.last_pads[state])] = State(state)
   }
 
   Table {
-    rows: machine.next.map(next => Row { next }),
-    states: List.filled_by(machine.next.size, state => State(state)),
-    start: automaton.start,
-    current: automaton.start,
+    cells: Cells.of(states.size, block_count <= most_narrow, (row, pad) => {
+      blocks[machine.next[states[row]][pad]]
+    }),
+    states,
+    landing_blocks,
+    start: landing_blocks * pad_count,
     longest_move: machine.longest_move,
   }
 }
 
-// Returns the state that the steps so far have led to.
-pub fn Table.state(self) -> State { @states[@current] }
+fn ranked_block(landing_blocks: Size, lands: Bool, rank: Size) -> Block {
+  Block(if lands { landing_blocks - 1 - rank } else { landing_blocks + rank })
+}
 
-pub fn Table.step(edit self, pad: Pad) {
+fn row_in(block: Block, pad: Pad) -> RowNumber { Int(block) * pad_count + pad }
+
+inline fn Cells.of(
+  row_count: Size,
+  is_narrow: Bool,
+  block_after: fn(RowNumber, Pad) -> Block,
+) -> Cells {
+  if is_narrow {
+    :narrow(filled_rows(row_count, u16(0), (row, pad) => u16(block_after(row, pad))))
+  } else {
+    :wide(filled_rows(row_count, Block(0), block_after))
+  }
+}
+
+inline fn filled_rows<T: Plain>(
+  row_count: Size,
+  blank: T,
+  cell: fn(RowNumber, Pad) -> T,
+) -> List<T> {
+  var cells = List.filled(row_count * pad_count, blank)
+  for row in 0..row_count {
+    for pad in 0..pad_count { cells[row * pad_count + pad] = cell(row, Pad(pad)) }
+  }
+
+  cells
+}
+
+pub fn Table.cell_count(self) -> Size {
+  match @cells {
+    :narrow(cells) => cells.size
+    :wide(cells) => cells.size
+  }
+}
+
+// Returns how many cells a cache line of 64 bytes holds.
+pub fn Table.cells_per_line(self) -> Size {
+  if @cells is :narrow(_) { 32 } else { 16 }
+}
+
+// Returns how many rows come before the divide. No other row lands a move.
+pub fn Table.landing_rows(self) -> Size { @landing_blocks * pad_count }
+
+// Returns the row that a step leads to.
+pub fn Table.next(self, row: RowNumber, pad: Pad) -> RowNumber {
   claim never allocates
-  claim every machine: Automaton {
-    if (old self).follows(machine) {
-      @follows(machine) and @states[@current] == machine.next[old @states[@current]][pad]
+
+  row_in(@block_after(row, pad), pad)
+}
+
+fn Table.block_after(self, row: RowNumber, pad: Pad) -> Block {
+  match @cells {
+    :narrow(cells) => cells[row * pad_count + pad]
+    :wide(cells) => cells[row * pad_count + pad]
+  }
+}
+
+// Returns the table with its rows ranked by their visits. Ties keep their order.
+pub fn Table.renumbered(self, visits: [Int]) -> Table {
+  require visits.size == @states.size
+
+  var old_rows = List.filled(@states.size, RowNumber(0))
+  var new_blocks = List.filled(@states.size, Block(0))
+  for lands in [true, false] {
+    count = if lands { @landing_blocks } else { @states.size / pad_count - @landing_blocks }
+    places = List.filled_by(count, rank => ranked_block(@landing_blocks, lands, rank))
+    for pad in 0..pad_count {
+      for rank, was in busiest_first(places.map(block => row_in(block, Pad(pad))), visits) {
+        old_rows[row_in(places[rank], Pad(pad))] = was
+        new_blocks[was] = places[rank]
+      }
     }
   }
 
-  edit row = @rows[@current]
-  row.departures += 1
-  @current = row.next[pad]
-}
-
-// Takes the next piece of a dance.
-pub fn Table.feed(edit self, steps: [Pad]) {
-  claim never allocates
-
-  // `walk_lanes` has to look back by the longest move, and that mustn't reach past the piece.
-  lane_size = steps.size / lane_count
-  in_lanes = if lane_size > @longest_move { lane_size * lane_count } else { 0 }
-  if in_lanes > 0 { @walk_lanes(steps[..in_lanes]) }
-  for pad in steps[in_lanes..] { @step(pad) }
-}
-
-// A single walk spends its time waiting for each row to come from memory, so this cuts the steps
-// into equal lanes whose waits overlap. A state depends on no more steps than the longest move has,
-// so a lane finds its first row by replaying that many, without counting them.
-fn Table.walk_lanes(edit self, steps: [Pad]) {
-  require steps.size % lane_count == 0, steps.size / lane_count > @longest_move
-
-  lane_size = steps.size / lane_count
-  var lanes = [@current; lane_count]
-  for lane in 1..lane_count {
-    lanes[lane] = @row_after(steps[..lane * lane_size].last_items(@longest_move))
-  }
-
-  for at in 0..lane_size {
-    for lane in 0..lane_count {
-      edit row = @rows[lanes[lane]]
-      row.departures += 1
-      lanes[lane] = row.next[steps[lane * lane_size + at]]
-      @rows.prefetch(lanes[lane])
-    }
-  }
-
-  @current = lanes[lane_count - 1]
-}
-
-fn Table.row_after(self, steps: [Pad]) -> RowNumber {
-  var number = @start
-  for pad in steps { number = @rows[number].next[pad] }
-  number
-}
-
-// Returns how often the dance has been in each state, including where it began and where it is now.
-pub fn Table.visits(self) -> List<Int> {
-  var visits = List.filled(@rows.size, 0)
-  for number, row in @rows { visits[@states[number]] = row.departures }
-  visits[@state()] += 1
-  visits
-}
-
-// Returns the fewest cache lines that hold the rows for this share of the steps so far.
-pub fn Table.busy_lines(self, percent: Int) -> Size {
-  require 0 <= percent <= 100
-
-  var lines = @rows.chunks(rows_per_line).map(line => line.sum(row => row.departures))
-  lines.sort_by_int(steps => -steps)
-  wanted = (lines.sum() * percent).ceil_div(100)
-  var count: Size = 0, covered = 0
-  while covered < wanted {
-    covered += lines[count]
-    count += 1
-  }
-
-  count
-}
-
-// Lays the rows out for the steps so far, which then count for nothing.
-pub fn Table.end_rehearsal(edit self) {
-  @renumber()
-  @restart()
-}
-
-// Forgets the dance so far, and keeps the order of the rows.
-pub fn Table.restart(edit self) {
-  for edit row in @rows { row.departures = 0 }
-  @current = @start
-}
-
-// Puts the rows that the dance so far has used most at the front, side by side. Ties keep their
-// order, so the states along a rarely danced move stay next to each other.
-fn Table.renumber(edit self) {
-  // The table follows the same automaton as before, from the same states.
-  claim every machine: Automaton {
-    if (old self).follows(machine) { @follows(machine) }
-  }
-
-  claim if old (@states.size == @rows.size) {
-    @states[@current] == old @states[@current] and @states[@start] == old @states[@start]
-  }
-
-  // Every row is kept, with its own state and count.
-  claim @rows.size == old @rows.size
-  claim every was in 0..@rows.size {
-    any now in 0..@rows.size {
-      @states[now] == (old @states)[was] and @rows[now].departures == (old @rows)[was].departures
-    }
-  }
-
-  // The busiest rows come first.
-  claim every number in 1..@rows.size { @rows[number - 1].departures >= @rows[number].departures }
-
-  order = busiest_first(@rows)
-  new_numbers = positions_in(order)
-  prove every number in 0..@rows.size {
-    new_numbers[number] < order.size and order[new_numbers[number]] == number
-  }
-
-  @rows = order.map(number => @rows[number].renumbered(new_numbers))
-  @states = order.map(number => @states[number])
-  @start = new_numbers[@start]
-  @current = new_numbers[@current]
-  prove every was in 0..@rows.size {
-    @states[new_numbers[was]] == (old @states)[was]
-      and @rows[new_numbers[was]].departures == (old @rows)[was].departures
+  Table {
+    cells: Cells.of(
+      @states.size,
+      @cells is :narrow(_),
+      (row, pad) => new_blocks[@next(old_rows[row], pad)],
+    ),
+    states: old_rows.map(was => @states[was]),
+    landing_blocks: @landing_blocks,
+    start: row_in(new_blocks[@start], Pad(@start % pad_count)),
+    longest_move: @longest_move,
   }
 }
 
-fn busiest_first(rows: [Row]) -> List<RowNumber> {
-  claim result.size == rows.size
-  claim every number in result { number < rows.size }
-  claim every number in 0..rows.size {
-    any listed in result { listed == number }
-  }
+fn busiest_first(take rows: List<RowNumber>, visits: [Int]) -> List<RowNumber> {
+  claim result.size == (old rows).size
+  claim every row in old rows { result.has(row) }
+  claim every at in 1..result.size { visits[result[at - 1]] >= visits[result[at]] }
 
-  claim every at in 1..result.size {
-    rows[result[at - 1]].departures >= rows[result[at]].departures
-  }
-
-  var order = List.filled_by(rows.size, number => RowNumber(number))
-  order.sort_by_int(number => -rows[number].departures)
-  order
-}
-
-// Returns where each number is in the list.
-fn positions_in(order: [RowNumber]) -> List<RowNumber> {
-  claim result.size == order.size
-  claim every number in order {
-    number < order.size and result[number] < order.size and order[result[number]] == number
-  }
-
-  var positions = List.filled(order.size, RowNumber(0))
-  for at, number in order { positions[number] = RowNumber(at) }
-
-  positions
-}
-
-fn Row.renumbered(self, new_numbers: [RowNumber]) -> Row {
-  claim result.departures == @departures
-  claim every pad in 0..pad_count {
-    @next[pad] < new_numbers.size and result.next[pad] == new_numbers[@next[pad]]
-  }
-
-  var next = @next
-  for pad in 0..pad_count { next[pad] = new_numbers[@next[pad]] }
-  Row { ..self, next }
+  rows.sort_by_int(row => -visits[row])
+  rows
 }

@@ -8,9 +8,10 @@ import ./choreographer
 import ./dancer { Dancer }
 import ./input { Dance }
 import ./layout { Table }
-import ./mat
+import ./mat { Pad }
 import ./race
 import ./scoring { Scorecard }
+import ./walk
 
 const steps_per_line = 80
 
@@ -55,50 +56,61 @@ Judge is cli.Cli { book as "BOOK", dance as "DANCE" }
 Spot is cli.Cli { book as "BOOK", dance as "DANCE" }
 Perform is cli.Cli { book as "BOOK", style as "--style" }
 
-// Renumbers the table for the steps in a file, and leaves it ready for a dance.
-fn rehearse(edit walk: Table, path: Path) {
-  var rehearsal = Dance.open(path)
-  while rehearsal.next_piece() is some(steps) { walk.feed(steps) }
-  walk.end_rehearsal()
+// Returns the table renumbered for the steps in a file.
+fn rehearse(built: Table, path: Path) -> Table {
+  var rehearsal = Dance.open(path), visits = List.filled(built.states.size, 0), row = built.start
+  while rehearsal.next_piece() is some(steps) {
+    row = walk.count_visits(built, row, steps, edit visits)
+  }
+
+  built.renumbered(visits)
+}
+
+fn rehearse_on(built: Table, steps: [Pad]) -> Table {
+  var visits = List.filled(built.states.size, 0)
+  _ = walk.count_visits(built, built.start, steps, edit visits)
+  built.renumbered(visits)
 }
 
 fn judge(options: Judge) {
   moves = input.read_book(options.book.path())
   machine = Automaton.new(moves)
-  var dance = Dance.open(options.dance?.path()), walk = Table.new(machine)
-  if options.rehearsal is some(file) { rehearse(edit walk, file.path()) }
+  built = Table.new(machine)
+  var dance = Dance.open(options.dance?.path())
+  from_file = options.rehearsal.map(file => rehearse(built, file.path()))
 
   // With no rehearsal, the first fifth of the opening serves as one. Those steps aren't timed,
   // since they would flatter the renumbered table.
   opening = dance.read_ahead(opening_size)
   sample = opening.first_items(opening_size)
-  rehearsed = if options.rehearsal is none { sample.size / 5 } else { 0 }
-  if options.rehearsal is none {
-    walk.feed(sample[..rehearsed])
-    walk.end_rehearsal()
+  rehearsed = if from_file is none { sample.size / 5 } else { 0 }
+  table = take from_file else rehearse_on(built, sample[..rehearsed])
+
+  var visits = List.filled(table.landing_rows(), 0)
+  var row = walk.count_visits(table, table.start, opening, edit visits)
+  while dance.next_piece() is some(steps) {
+    row = walk.count_visits(table, row, steps, edit visits)
   }
 
-  walk.feed(opening)
-  while dance.next_piece() is some(steps) { walk.feed(steps) }
-
-  card = Scorecard.new(moves, machine.count_landings(walk.visits()), dance.steps_read)
-  io.with_stdout(add => add(card.text(options.top)))
-  io.print_error("\n" + race.report(Table.new(machine), walk, sample[rehearsed..]))
+  landings = machine.count_landings(table.states[..visits.size], visits)
+  io.with_stdout(add => add(Scorecard.new(moves, landings, dance.steps_read).text(options.top)))
+  io.print_error("\n" + race.report(built, table, sample[rehearsed..]))
 }
 
 fn spot(options: Spot) {
   moves = input.read_book(options.book.path())
   machine = Automaton.new(moves)
-  var dance = Dance.open(options.dance?.path()), walk = Table.new(machine), danced = 0, line = ""
-  if options.rehearsal is some(file) { rehearse(edit walk, file.path()) }
+  var dance = Dance.open(options.dance?.path()), table = Table.new(machine), danced = 0, line = ""
+  if options.rehearsal is some(file) { table = rehearse(table, file.path()) }
 
+  var row = table.start
   while dance.next_piece() is some(steps) {
     // The output is flushed after each piece, so a live dancer sees a move as it's landed.
     io.with_stdout(add => {
       for pad in steps {
-        walk.step(pad)
+        row = table.next(row, pad)
         danced += 1
-        machine.each_landing(walk.state(), move => {
+        machine.each_landing(table.states[row], move => {
           line.clear()
           line.add("{danced - moves[move].steps.size + 1}-{danced} {moves[move].name}\n")
           add(line)

@@ -2,6 +2,7 @@
 import unicode
 import ./layout { Table }
 import ./mat { Pad }
+import ./walk
 
 // A shorter walk is over within a few ticks of the clock.
 const fewest_steps = 10_000
@@ -35,23 +36,36 @@ pub fn report(before: Table, after: Table, steps: [Pad]) -> Text {
   race.text()
 }
 
-fn warm_up(original: Table, steps: [Pad]) -> Runner {
-  var walk = copy original
-  walk.restart()
-  walk.feed(steps)
-  Runner { times: [], busy_lines: walk.busy_lines(busy_percent) }
+fn warm_up(table: Table, steps: [Pad]) -> Runner {
+  var lines = List.filled(table.cell_count().ceil_div(table.cells_per_line()), 0)
+  _ = walk.count_lines(table, table.start, steps, edit lines)
+  Runner { times: [], busy_lines: fewest_lines(lines, busy_percent) }
+}
+
+// Returns the fewest cache lines that this share of the steps read, given each line's steps.
+fn fewest_lines(take lines: List<Int>, percent: Int) -> Size {
+  require 0 <= percent <= 100
+
+  lines.sort_by_int(steps => -steps)
+  wanted = (lines.sum() * percent).ceil_div(100)
+  var count: Size = 0, covered = 0
+  while covered < wanted {
+    covered += lines[count]
+    count += 1
+  }
+
+  count
 }
 
 // Each round walks a new copy, so that neither table keeps a lucky place in memory.
 fn time(original: Table, steps: [Pad]) -> Duration {
-  var walk = copy original
-  walk.restart()
+  var table = copy original, visits = List.filled(table.landing_rows(), 0)
   started = Clock.monotonic()
-  walk.feed(steps)
+  _ = walk.count_visits(table, table.start, steps, edit visits)
   elapsed = Clock.monotonic() - started
 
   // Reading the counts stops the compiler from dropping the walk.
-  if walk.visits().sum() != steps.size + 1 { panic("a timed walk lost count of its steps") }
+  if visits.sum() > steps.size { panic("a timed walk lost count of its steps") }
   elapsed
 }
 

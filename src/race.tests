@@ -31,14 +31,18 @@ test "a loss, a tie and noise are reported as such" {
   expect verdict([40; 11], [0; 11]) == "The clock is too coarse to tell them apart."
 }
 
-test "each table is raced on the same steps, whatever it had counted" {
+test "busy lines are counted from the busiest" {
+  expect fewest_lines([0, 0, 0], 90) == 0
+  expect [80, 81, 100].map(percent => fewest_lines([2, 0, 8], percent)) == [1, 2, 2]
+}
+
+test "each table is raced on the same steps" {
   // As built, the two busy states are on different cache lines.
-  before = Table.new(Automaton.new(book.parse("A: qq\nB: ww")))
+  before = Table.new(Automaton.new(book.parse("A: eq\nB: qq\nC: ww")))
   steps = mat.decode("q".repeat(5000) + "w".repeat(5000))
-  var after = copy before
-  after.feed(steps)
-  after.end_rehearsal()
-  after.feed(mat.decode("a".repeat(50_000)))
+  var visits = List.filled(before.states.size, 0)
+  _ = walk.count_visits(before, before.start, steps, edit visits)
+  after = before.renumbered(visits)
 
   lines = report(before, after, steps).lines().map(line => Text(line))
   expect lines[2].starts_with("As built") and lines[2].ends_with(" 2")
