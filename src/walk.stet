@@ -25,6 +25,18 @@ pub simd fn count_visits(
   each_visit(table, from, steps, visits.size, (_, row) => { visits[row] += 1 })
 }
 
+// The same, for a stretch that's short enough for smaller counts, which take less of the cache.
+pub simd fn count_landings(
+  table: Table,
+  from: RowNumber,
+  steps: [Pad],
+  edit visits: [u32],
+) -> RowNumber {
+  claim never allocates
+
+  each_visit(table, from, steps, visits.size, (_, row) => { visits[row] += 1 })
+}
+
 // Adds each step to the count for the cache line that it reads.
 pub simd fn count_lines(
   table: Table,
