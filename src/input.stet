@@ -3,7 +3,9 @@ import io
 import ./book { Move }
 import ./mat { Pad }
 
-const piece_bytes = 1 << 16
+// A piece fits in the cache beside the table. A power of two would put all of a walk's lanes in the
+// same few sets of that cache.
+pub const piece_size = 72 * 1024
 
 // The input could be read, but it has a mistake.
 pub data Invalid { source: Text, message: Text }
@@ -24,9 +26,17 @@ pub type Dance {
   mistake: mat.NotAPad? = none,
 }
 
-// Reads standard input if there's no path.
-pub fn Dance.open(path: Path?) -> Dance {
-  Dance { reader: io.reader_or_stdin(path), buffer: List.filled(piece_bytes, Pad(0)) }
+pub fn Dance.new(take reader: io.Reader) -> Dance {
+  Dance { reader, buffer: List.filled(piece_size, Pad(0)) }
+}
+
+pub fn Dance.name(self) -> Str { @reader.name }
+
+// Returns where the unread part of a regular file begins and ends. Returns none for a stream, at
+// the end, or once a mistake has been read.
+pub fn Dance.unread_bytes(self) -> (Size, Size)? {
+  (at, end) = (@reader.position(), try @reader.size())
+  if at < end and @mistake is none { (at, end) } else { none }
 }
 
 // Returns the steps that have arrived, or none at the end. The steps before a mistake are returned
@@ -36,7 +46,7 @@ pub fn Dance.next_piece(edit self) -> edit [Pad]? fails io.Error | Invalid {
     fail Invalid { source: @reader.name, message: mistake.message() }
   }
 
-  size = min(@reader.fill(1), piece_bytes)
+  size = min(@reader.fill(1), piece_size)
   if size == 0 { return none }
 
   count = mat.decode_into(@reader.buffered()[..size], edit @buffer) catch mistake {
@@ -54,4 +64,21 @@ pub fn Dance.read_ahead(edit self, count: Size) -> List<Pad> {
   var steps = List<Pad>()
   while steps.size < count and @next_piece() is some(piece) { steps.extend(piece) }
   steps
+}
+
+// Passes on the steps in a part of a file. Those before a mistake are passed on before it fails.
+pub fn each_piece(file: io.File, from: Size, size: Size, use: fn([Pad])) {
+  var text = List.filled(piece_size, u8(0)), steps = List.filled(piece_size, Pad(0))
+  for done in 0..size by piece_size {
+    edit piece = text.first_items(size - done)
+
+    // A Reader reports a file that has become shorter in the same way.
+    if file.read_at(from + done, edit piece) < piece.size { fail file.error(:busy) }
+    count = mat.decode_into(piece, edit steps) catch mistake {
+      use(steps[..mistake.steps_before])
+      fail mistake
+    }
+
+    use(steps[..count])
+  }
 }

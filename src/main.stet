@@ -7,9 +7,9 @@ import ./automaton { Automaton }
 import ./choreographer
 import ./dancer { Dancer }
 import ./input { Dance }
+import ./judging { Verdict }
 import ./layout { Table }
 import ./mat { Pad }
-import ./race
 import ./scoring { Scorecard }
 import ./walk
 
@@ -58,7 +58,9 @@ Perform is cli.Cli { book as "BOOK", style as "--style" }
 
 // Returns the table renumbered for the steps in a file.
 fn rehearse(built: Table, path: Path) -> Table {
-  var rehearsal = Dance.open(path), visits = List.filled(built.states.size, 0), row = built.start
+  var rehearsal = Dance.new(io.reader(path))
+  var visits = List.filled(built.states.size, 0)
+  var row = built.start
   while rehearsal.next_piece() is some(steps) {
     row = walk.count_visits(built, row, steps, edit visits)
   }
@@ -76,8 +78,9 @@ fn judge(options: Judge) {
   moves = input.read_book(options.book.path())
   machine = Automaton.new(moves)
   built = Table.new(machine)
-  var dance = Dance.open(options.dance?.path())
-  from_file = options.rehearsal.map(file => rehearse(built, file.path()))
+  file = if options.dance is some(named) { io.open(named.path()) } else { io.open_stdin() }
+  var dance = Dance.new(if file is some(opened) { opened.reader() } else { io.stdin() })
+  from_file = options.rehearsal.map(named => rehearse(built, named.path()))
 
   // With no rehearsal, the first fifth of the opening serves as one. Those steps aren't timed,
   // since they would flatter the renumbered table.
@@ -86,21 +89,19 @@ fn judge(options: Judge) {
   rehearsed = if from_file is none { sample.size / 5 } else { 0 }
   table = take from_file else rehearse_on(built, sample[..rehearsed])
 
-  var visits = List.filled(table.landing_rows(), 0)
-  var row = walk.count_visits(table, table.start, opening, edit visits)
-  while dance.next_piece() is some(steps) {
-    row = walk.count_visits(table, row, steps, edit visits)
-  }
-
-  landings = machine.count_landings(table.states[..visits.size], visits)
-  io.with_stdout(add => add(Scorecard.new(moves, landings, dance.steps_read).text(options.top)))
-  io.print_error("\n" + race.report(built, table, sample[rehearsed..]))
+  Verdict { tally, timing } = judging.judge(built, table, opening, sample[rehearsed..], dance, file)
+  landings = machine.count_landings(table.states[..tally.visits.size], tally.visits)
+  io.with_stdout(add => add(Scorecard.new(moves, landings, tally.steps).text(options.top)))
+  io.print_error("\n" + timing)
 }
 
 fn spot(options: Spot) {
   moves = input.read_book(options.book.path())
   machine = Automaton.new(moves)
-  var dance = Dance.open(options.dance?.path()), table = Table.new(machine), danced = 0, line = ""
+  var dance = Dance.new(io.reader_or_stdin(options.dance?.path()))
+  var table = Table.new(machine)
+  var danced = 0
+  var line = ""
   if options.rehearsal is some(file) { table = rehearse(table, file.path()) }
 
   var row = table.start

@@ -1,5 +1,6 @@
 // Times the table before and after renumbering, on the same steps.
 import unicode
+import ./input
 import ./layout { Table }
 import ./mat { Pad }
 import ./walk
@@ -38,7 +39,11 @@ pub fn report(before: Table, after: Table, steps: [Pad]) -> Text {
 
 fn warm_up(table: Table, steps: [Pad]) -> Runner {
   var lines = List.filled(table.cell_count().ceil_div(table.cells_per_line()), 0)
-  _ = walk.count_lines(table, table.start, steps, edit lines)
+  var row = table.start
+  for piece in steps.chunks(input.piece_size) {
+    row = walk.count_lines(table, row, piece, edit lines)
+  }
+
   Runner { times: [], busy_lines: fewest_lines(lines, busy_percent) }
 }
 
@@ -59,9 +64,12 @@ fn fewest_lines(take lines: List<Int>, percent: Int) -> Size {
 
 // Each round walks a new copy, so that neither table keeps a lucky place in memory.
 fn time(original: Table, steps: [Pad]) -> Duration {
-  var table = copy original, visits = List.filled(table.landing_rows(), 0)
+  var table = copy original, visits = List.filled(table.landing_rows(), u32(0)), row = table.start
   started = Clock.monotonic()
-  _ = walk.count_visits(table, table.start, steps, edit visits)
+  for piece in steps.chunks(input.piece_size) {
+    row = walk.count_landings(table, row, piece, edit visits)
+  }
+
   elapsed = Clock.monotonic() - started
 
   // Reading the counts stops the compiler from dropping the walk.

@@ -1,0 +1,100 @@
+// Shares the work of `judge` among the cores. One times the table, while the others walk the dance.
+import cores
+import io
+import ./input { Dance, Invalid }
+import ./layout { Table }
+import ./mat { NotAPad, Pad }
+import ./race
+import ./tally { Stretch, Tally }
+
+// A file's stretches get shorter toward its end, so that the cores finish together.
+const longest_stretch = 1 << 24
+const shortest_stretch = 1 << 18
+const stretches_per_core = 4
+
+// A stream has to be read in order, so its stretches are handed over in memory.
+const streamed_stretch = 1 << 19
+
+pub data Verdict { tally: Tally, timing: Text = "" }
+
+type Job = time_tables | count(number: Size, Source)
+type Source = opening | bytes(at: Size, size: Size) | steps(List<Pad>)
+type Outcome = timed(Text) | counted(number: Size, Stretch)
+
+type Jobs { dance: Dance, unread: (Size, Size)?, longest: Size, given: Size = 0 }
+
+// Counts the opening, which has been read from the dance, and then the rest of it. `file` is the
+// one that the dance reads, if there is one. Only tests pass `longest`, to cut a short dance into
+// many stretches.
+pub fn judge(
+  built: Table,
+  table: Table,
+  opening: [Pad],
+  timed: [Pad],
+  take dance: Dance,
+  file: io.File?,
+  longest: Size = longest_stretch,
+) -> Verdict {
+  name = copy dance.name()
+  unread = if file is none { none } else { dance.unread_bytes() }
+  (verdict, _) = cores.fold_stream(
+    Jobs { dance, unread, longest },
+    Jobs.next,
+    :any_order,
+    Verdict { tally: Tally.new(table) },
+    job => match job {
+      :time_tables => Outcome.timed(race.report(built, table, timed))
+      :count(number, source) => Outcome.counted(number, count(table, source, opening, file))
+    },
+    (edit verdict, take outcome) => match take outcome {
+      :timed(report) => verdict.timing = report
+      :counted(number, stretch) => verdict.tally.add(table, number, stretch) catch mistake {
+        fail Invalid { source: name, message: mistake.message() }
+      }
+    },
+  )
+
+  verdict
+}
+
+fn Jobs.next(edit self) -> Job? fails io.Error | Invalid {
+  @given += 1
+  if @given == 1 { return :time_tables }
+  :count(@given - 2, if @given == 2 { :opening } else { try @next_source() })
+}
+
+fn Jobs.next_source(edit self) -> Source? {
+  some((at, end)) = @unread else {
+    steps = @dance.read_ahead(min(streamed_stretch, @longest))
+    return if steps.is_empty() { none } else { :steps(steps) }
+  }
+
+  left = end - at
+  if left == 0 { return none }
+
+  share = left / (cores.count() * stretches_per_core)
+  size = min(max(share, shortest_stretch), min(left, @longest))
+  @unread = (at + size, end)
+  :bytes(at, size)
+}
+
+fn count(table: Table, source: Source, opening: [Pad], file: io.File?) -> Stretch {
+  var stretch = Stretch.new(table)
+  match source {
+    :opening => for piece in opening.chunks(input.piece_size) { stretch.feed(table, piece) }
+    :steps(steps) => for piece in steps.chunks(input.piece_size) { stretch.feed(table, piece) }
+    :bytes(at, size) => {
+      opened = file else panic("only a file's stretches are given as bytes")
+      input.each_piece(
+        opened,
+        at,
+        size,
+        piece => stretch.feed(table, piece),
+      ) catch NotAPad(mistake) {
+        stretch.stumble(mistake.byte)
+      }
+    }
+  }
+
+  stretch
+}

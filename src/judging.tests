@@ -1,0 +1,70 @@
+import system { FakeDisk }
+import ./automaton { Automaton }
+import ./book { Move }
+import ./mat
+import ./plain
+
+with Fs, Disk, FileInfo, FileControl = FakeDisk.new()
+
+// A reader's first piece is 4 KB, so that's the opening unless it's to be empty.
+fn judged(
+  moves: [Move],
+  text: Str,
+  has_opening: Bool,
+  is_stream: Bool,
+  longest: Size,
+) -> (Int, List<Int>) {
+  machine = Automaton.new(moves)
+  table = Table.new(machine)
+  Fs.files["dance"] = copy text.bytes
+  file = io.open("dance")
+  var dance = Dance.new(file.reader())
+  opening = dance.read_ahead(Int(has_opening))
+  shared: io.File? = if is_stream { none } else { io.open("dance") }
+  tally = judge(table, table, opening, [], dance, shared, longest).tally
+  (tally.steps, machine.count_landings(table.states[..tally.visits.size], tally.visits))
+}
+
+test "cores that share a dance count what trying every move does" (
+  seed: Int,
+  has_opening: Bool,
+  is_stream: Bool,
+) {
+  sample = plain.sample(seed)
+
+  // The white space is enough for several pieces, and for stretches with no steps.
+  text = mat.spell(sample.steps).replace("q", "q \n").replace("dd", "d" + " ".repeat(1500) + "d")
+  expect judged(sample.moves, text, has_opening, is_stream, 300)
+    == (sample.steps.size, plain.counts(sample.moves, sample.steps))
+}
+
+test "the first mistake is reported, whichever stretch it's in" {
+  before = each(0, 1, 2047, 2048, 2500, 7000)
+  text = "q\n".repeat(before) + "x" + "q\n".repeat(500) + "y"
+  message = "step {before + 1} is 'x', but the pads are q, w, e, a, s and d"
+  _ = judged(
+    book.parse("A: qqq"),
+    text,
+    each(true, false),
+    each(true, false),
+    500,
+  ) catch Invalid(invalid) {
+    expect invalid.message == message
+    return
+  }
+
+  panic("the mistake was missed")
+}
+
+test "the cores may finish in any order" {
+  moves = book.parse("A: qqw\nB: wq")
+  simulate(() => {
+    counts = judged(moves, "qqw\n".repeat(10), false, false, 7) catch io.Error(_) { return }
+    expect counts == (30, [10, 9])
+  })
+}
+
+test "a file that becomes shorter is refused" {
+  Fs.files["dance"] = copy "qwe".bytes
+  expect input.each_piece(io.open("dance"), 1, 3, _ => {}) fails io.Error { reason: :busy, .. }
+}
