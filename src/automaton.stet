@@ -11,16 +11,20 @@ pub const start: State = 0
 // The book has more states than a State can number.
 pub data TooManyStates {}
 
-// Moves are named by their positions in the book. Those that end at a state form a chain, from the
-// longest to the shortest. A chain's tail is shared with the states of the shorter moves, so the
-// chains take one link for each move, however deeply moves are nested.
 pub type Automaton {
   pub readonly next: List<[State; pad_count]>,
   pub readonly last_pads: List<Pad>,  // The pad of every step into each state but the start.
   pub readonly longest_move: Size,
-  first_in_chain: List<Size?>,  // by state
-  next_in_chain: List<Size?>,   // by move
-  longest_first: List<Size>,    // All the moves, each before those that follow it in its chain.
+  pub readonly chains: Chains,
+}
+
+// Moves are named by their positions in the book. Those that end at a state form a chain, from the
+// longest to the shortest. A chain's tail is shared with the states of the shorter moves, so the
+// chains take one link for each move, however deeply moves are nested.
+pub type Chains {
+  first: List<Size?>,         // by state
+  next: List<Size?>,          // by move
+  longest_first: List<Size>,  // All the moves, each before those that follow it in its chain.
 }
 
 pub fn Automaton.new(moves: [Move]) -> Automaton {
@@ -30,9 +34,7 @@ pub fn Automaton.new(moves: [Move]) -> Automaton {
     next: [[start; pad_count]],
     last_pads: [0],
     longest_move: moves.map(move => move.steps.size).max() else 0,
-    first_in_chain: [none],
-    next_in_chain: moves.map(_ => none),
-    longest_first,
+    chains: Chains { first: [none], next: moves.map(_ => none), longest_first },
   }
 
   var ends = List<State>()
@@ -40,8 +42,8 @@ pub fn Automaton.new(moves: [Move]) -> Automaton {
 
   // Going backward leaves moves with the same steps chained in the book's order.
   for move, end in reverse ends {
-    automaton.next_in_chain[move] = automaton.first_in_chain[end]
-    automaton.first_in_chain[end] = move
+    automaton.chains.next[move] = automaton.chains.first[end]
+    automaton.chains.first[end] = move
   }
 
   automaton.link_fallbacks()
@@ -57,7 +59,7 @@ fn Automaton.add_path(edit self, steps: [Pad]) -> State {
       @next[state][pad] = State.of(@next.size) else fail TooManyStates {}
       @next.push([start; pad_count])
       @last_pads.push(pad)
-      @first_in_chain.push(none)
+      @chains.first.push(none)
     }
 
     state = @next[state][pad]
@@ -76,7 +78,7 @@ fn Automaton.link_fallbacks(edit self) {
   }
 
   while waiting.pop_front() is some((state, fallback)) {
-    @extend_chain(state, @first_in_chain[fallback])
+    @chains.extend(state, @chains.first[fallback])
     for pad in 0..pad_count {
       (child, detour) = (@next[state][pad], @next[fallback][pad])
       if child == start { @next[state][pad] = detour } else { waiting.push_back((child, detour)) }
@@ -84,42 +86,45 @@ fn Automaton.link_fallbacks(edit self) {
   }
 }
 
-fn Automaton.extend_chain(edit self, state: State, tail: Size?) {
-  some(first) = @first_in_chain[state] else {
-    @first_in_chain[state] = tail
+fn Chains.extend(edit self, state: State, tail: Size?) {
+  some(first) = @first[state] else {
+    @first[state] = tail
     return
   }
 
   var last = first
-  while @next_in_chain[last] is some(later) { last = later }
-  @next_in_chain[last] = tail
+  while @next[last] is some(later) { last = later }
+  @next[last] = tail
 }
 
 // Returns whether a step into this state lands a move.
-pub fn Automaton.lands(self, state: State) -> Bool { @first_in_chain[state] is not none }
+pub fn Chains.lands(self, state: State) -> Bool { @first[state] is not none }
+
+// Keeps only these states' chains, and from then on names each state by its position in the list.
+pub fn Chains.keep(edit self, states: [State]) { @first = states.map(state => @first[state]) }
 
 // Calls `visit` with each move that a step into this state lands, from the longest to the shortest.
 // Moves with the same steps come in the book's order.
-pub fn Automaton.each_landing<E>(self, state: State, visit: fn(Size) fails E) {
-  var link = @first_in_chain[state]
+pub fn Chains.each_landing<E>(self, state: Size, visit: fn(Size) fails E) {
+  var link = @first[state]
   while link is some(move) {
     visit(move)
-    link = @next_in_chain[move]
+    link = @next[move]
   }
 }
 
-// Returns how often each move was landed, given how often each of `states` was visited. It takes
-// the same time however many landings there were.
-pub fn Automaton.count_landings(self, states: [State], visits: [Int]) -> List<Int> {
-  require visits.size == states.size
+// Returns how often each move was landed, given how often each state was visited. It takes the same
+// time however many landings there were.
+pub fn Chains.count_landings(self, visits: [Int]) -> List<Int> {
+  require visits.size == @first.size
 
-  var landings = List.filled(@next_in_chain.size, 0)
-  for at, state in states {
-    if @first_in_chain[state] is some(move) { landings[move] += visits[at] }
+  var landings = List.filled(@next.size, 0)
+  for state, first in @first {
+    if first is some(move) { landings[move] += visits[state] }
   }
 
   for move in @longest_first {
-    if @next_in_chain[move] is some(tucked) { landings[tucked] += landings[move] }
+    if @next[move] is some(tucked) { landings[tucked] += landings[move] }
   }
 
   landings

@@ -6,12 +6,11 @@ fn expect_plain_answers(moves: [Move], steps: [Pad]) {
   for at, pad in steps {
     state = automaton.next[state][pad]
     visits[state] += 1
-    automaton.each_landing(state, move => found.push(Landing { end: at + 1, move }))
+    automaton.chains.each_landing(state, move => found.push(Landing { end: at + 1, move }))
   }
 
   expect found == plain.landings(moves, steps)
-  states = List.filled_by(visits.size, number => State(number))
-  expect automaton.count_landings(states, visits) == plain.counts(moves, steps)
+  expect automaton.chains.count_landings(visits) == plain.counts(moves, steps)
 }
 
 test "the plain version finds moves that overlap, nest and repeat" {

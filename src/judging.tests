@@ -22,7 +22,7 @@ fn judged(
   opening = dance.read_ahead(Int(has_opening))
   shared: io.File? = if is_stream { none } else { io.open("dance") }
   tally = judge(table, table, opening, [], dance, shared, longest).tally
-  (tally.steps, machine.count_landings(table.states[..tally.visits.size], tally.visits))
+  (tally.steps, table.chains(machine.chains).count_landings(tally.visits))
 }
 
 test "cores that share a dance count what trying every move does" (

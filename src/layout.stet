@@ -6,7 +6,7 @@
 //
 // The rows that land a move come before those that don't, so a row's number says which kind it is.
 // Each kind is ranked outward from the divide, which puts the busiest rows of all in the middle.
-import ./automaton { Automaton, State }
+import ./automaton { Automaton, Chains, State }
 import ./mat { Pad, pad_count }
 
 pub type RowNumber = Size
@@ -46,7 +46,7 @@ pub fn Table.new(machine: Automaton, most_narrow: Size = narrow_blocks) -> Table
   var others = [1; pad_count]
   var blocks = List.filled(machine.next.size, Block(0))
   for state in 1..machine.next.size {
-    edit taken = if machine.lands(State(state)) { landing } else { others }
+    edit taken = if machine.chains.lands(State(state)) { landing } else { others }
     pad = machine.last_pads[state]
     blocks[state] = Block(taken[pad])
     taken[pad] += 1
@@ -56,7 +56,7 @@ pub fn Table.new(machine: Automaton, most_narrow: Size = narrow_blocks) -> Table
   block_count = landing_blocks + (others.max() else 0)
   var states = List.filled(block_count * pad_count, automaton.start)
   for state, edit block in blocks {
-    block = ranked_block(landing_blocks, machine.lands(State(state)), block)
+    block = ranked_block(landing_blocks, machine.chains.lands(State(state)), block)
     states[row_in(block, machine.last_pads[state])] = State(state)
   }
 
@@ -116,6 +116,12 @@ pub fn Table.cells_per_line(self) -> Size {
 
 // Returns how many rows come before the divide. No other row lands a move.
 pub fn Table.landing_rows(self) -> Size { @landing_blocks * pad_count }
+
+// Returns the chains of the rows that land a move, by their row numbers.
+pub fn Table.chains(self, take by_state: Chains) -> Chains {
+  by_state.keep(@states[..@landing_rows()])
+  by_state
+}
 
 // Returns the row that a step leads to.
 pub fn Table.next(self, row: RowNumber, pad: Pad) -> RowNumber {

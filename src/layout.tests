@@ -32,10 +32,10 @@ test "a rehearsal of anything changes no state and no landing" (
     row = table.next(row, pad)
     state = machine.next[state][pad]
     expect table.states[row] == state
-    expect (row < visits.size) == machine.lands(state)
+    expect (row < visits.size) == machine.chains.lands(state)
     if row < visits.size { visits[row] += 1 }
   }
 
-  expect machine.count_landings(table.states[..visits.size], visits)
+  expect table.chains(machine.chains).count_landings(visits)
     == plain.counts(sample.moves, sample.steps)
 }

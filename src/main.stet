@@ -90,7 +90,7 @@ fn judge(options: Judge) {
   table = take from_file else rehearse_on(built, sample[..rehearsed])
 
   Verdict { tally, timing } = judging.judge(built, table, opening, sample[rehearsed..], dance, file)
-  landings = machine.count_landings(table.states[..tally.visits.size], tally.visits)
+  landings = table.chains(machine.chains).count_landings(tally.visits)
   io.with_stdout(add => add(Scorecard.new(moves, landings, tally.steps).text(options.top)))
   io.print_error("\n" + timing)
 }
@@ -111,7 +111,7 @@ fn spot(options: Spot) {
       for pad in steps {
         row = table.next(row, pad)
         danced += 1
-        machine.each_landing(table.states[row], move => {
+        machine.chains.each_landing(table.states[row], move => {
           line.clear()
           line.add("{danced - moves[move].steps.size + 1}-{danced} {moves[move].name}\n")
           add(line)

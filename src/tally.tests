@@ -26,7 +26,7 @@ test "stretches of any size, added in any order, count what trying every move do
   var tally = Tally.new(table)
   for (number, stretch) in stretches { tally.add(table, number, stretch) }
   expect tally.steps == sample.steps.size
-  expect machine.count_landings(table.states[..tally.visits.size], tally.visits)
+  expect table.chains(machine.chains).count_landings(tally.visits)
     == plain.counts(sample.moves, sample.steps)
 }
 

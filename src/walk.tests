@@ -27,7 +27,8 @@ test "pieces, and renumbering between them, change nothing" (seed: Int) {
 
   for number, count in whole { by_state[built.states[number]] -= count }
   expect by_state.all(count => count == 0) and table.states[row] == built.states[end]
-  expect machine.count_landings(built.states, whole) == plain.counts(sample.moves, sample.steps)
+  expect built.chains(machine.chains).count_landings(whole[..built.landing_rows()])
+    == plain.counts(sample.moves, sample.steps)
 }
 
 fn expect_lanes_match_steps(table: Table, steps: [Pad]) {
