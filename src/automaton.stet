@@ -19,12 +19,12 @@ pub type Automaton {
 }
 
 // Moves are named by their positions in the book. Those that end at a state form a chain, from the
-// longest to the shortest. A chain's tail is shared with the states of the shorter moves, so the
-// chains take one link for each move, however deeply moves are nested.
+// longest to the shortest, and then in the book's order. A chain's tail is shared with the states
+// of the shorter moves, so the chains take one link for each move, however deeply moves are nested.
 pub type Chains {
-  first: List<Size?>,         // by state
-  next: List<Size?>,          // by move
-  longest_first: List<Size>,  // All the moves, each before those that follow it in its chain.
+  pub readonly first: List<Size?>,  // by state
+  pub readonly next: List<Size?>,   // by move
+  longest_first: List<Size>,        // All the moves, each before those that follow it in its chain.
 }
 
 pub fn Automaton.new(moves: [Move]) -> Automaton {
@@ -102,16 +102,6 @@ pub fn Chains.lands(self, state: State) -> Bool { @first[state] is not none }
 
 // Keeps only these states' chains, and from then on names each state by its position in the list.
 pub fn Chains.keep(edit self, states: [State]) { @first = states.map(state => @first[state]) }
-
-// Calls `visit` with each move that a step into this state lands, from the longest to the shortest.
-// Moves with the same steps come in the book's order.
-pub fn Chains.each_landing<E>(self, state: Size, visit: fn(Size) fails E) {
-  var link = @first[state]
-  while link is some(move) {
-    visit(move)
-    link = @next[move]
-  }
-}
 
 // Returns how often each move was landed, given how often each state was visited. It takes the same
 // time however many landings there were.

@@ -6,7 +6,11 @@ fn expect_plain_answers(moves: [Move], steps: [Pad]) {
   for at, pad in steps {
     state = automaton.next[state][pad]
     visits[state] += 1
-    automaton.chains.each_landing(state, move => found.push(Landing { end: at + 1, move }))
+    var link = automaton.chains.first[state]
+    while link is some(move) {
+      found.push(Landing { end: at + 1, move })
+      link = automaton.chains.next[move]
+    }
   }
 
   expect found == plain.landings(moves, steps)

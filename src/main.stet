@@ -9,6 +9,7 @@ import ./dancer { Dancer }
 import ./input { Dance }
 import ./judging { Verdict }
 import ./layout { Table }
+import ./listing { Lister }
 import ./mat { Pad }
 import ./scoring { Scorecard }
 import ./walk
@@ -101,22 +102,18 @@ fn spot(options: Spot) {
   var dance = Dance.new(io.reader_or_stdin(options.dance?.path()))
   var table = Table.new(machine)
   var danced = 0
-  var line = ""
   if options.rehearsal is some(file) { table = rehearse(table, file.path()) }
 
+  lister = Lister.new(moves, table.chains(machine.chains))
   var row = table.start
   while dance.next_piece() is some(steps) {
+    var landings = lister.find(table, row, steps, danced)
+    for pad in steps.last_items(table.longest_move) { row = table.next(row, pad) }
+    danced += steps.size
+
     // The output is flushed after each piece, so a live dancer sees a move as it's landed.
     io.with_stdout(add => {
-      for pad in steps {
-        row = table.next(row, pad)
-        danced += 1
-        machine.chains.each_landing(table.states[row], move => {
-          line.clear()
-          line.add("{danced - moves[move].steps.size + 1}-{danced} {moves[move].name}\n")
-          add(line)
-        })
-      }
+      while not landings.are_listed() { add(lister.list(edit landings, 1 << 20)) }
     })
   }
 }

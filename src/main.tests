@@ -77,16 +77,6 @@ test "spot lists what was landed before a mistake" with scenarios {
   })
 }
 
-fn plain_listing(sample: plain.Sample) -> Text {
-  var listing = ""
-  for landing in plain.landings(sample.moves, sample.steps) {
-    move = sample.moves[landing.move]
-    listing.add("{landing.end - move.steps.size + 1}-{landing.end} {move.name}\n")
-  }
-
-  listing
-}
-
 test "both commands agree with trying every move at every position" (seed: Int) with scenarios {
   sample = plain.sample(seed)
   counts = plain.counts(sample.moves, sample.steps)
@@ -97,7 +87,7 @@ test "both commands agree with trying every move at every position" (seed: Int) 
     write_file("other", mat.spell(plain.sample(seed ^ 1).steps))
     for rehearsal in ["", " --rehearsal dance", " --rehearsal other"] {
       expect run_command("spot book dance{rehearsal}")
-        == CommandResult { stdout: plain_listing(sample) }
+        == CommandResult { stdout: plain.listing(sample.moves, sample.steps) }
       expect run_command("judge book dance --top 99{rehearsal}") == judged(card.text(99))
     }
   })

@@ -27,6 +27,17 @@ pub fn counts(moves: [Move], steps: [Pad]) -> List<Int> {
   List.filled_by(moves.size, id => found.count(landing => landing.move == id))
 }
 
+// Returns what `spot` prints, for steps that come after `steps_before` others that land nothing.
+pub fn listing(moves: [Move], steps: [Pad], steps_before: Int = 0) -> Text {
+  var text = ""
+  for landing in landings(moves, steps) {
+    (move, end) = (moves[landing.move], steps_before + landing.end)
+    text.add("{end - move.steps.size + 1}-{end} {move.name}\n")
+  }
+
+  text
+}
+
 pub data Sample { moves: List<Move>, steps: List<Pad> }
 
 // Makes a book and a dance that's full of its moves, whole and in part. Many samples use only a few

@@ -37,6 +37,14 @@ pub simd fn count_landings(
   each_visit(table, from, steps, visits.size, (_, row) => { visits[row] += 1 })
 }
 
+// Returns the position and the row of each step that lands a move, in no particular order.
+pub simd fn find_landings(table: Table, from: RowNumber, steps: [Pad]) -> List<(Size, RowNumber)> {
+  var found = List<(Size, RowNumber)>()
+  found.reserve(steps.size / 4)
+  _ = each_visit(table, from, steps, table.landing_rows(), (at, row) => found.push((at, row)))
+  found
+}
+
 // Adds each step to the count for the cache line that it reads.
 pub simd fn count_lines(
   table: Table,
