@@ -12,6 +12,7 @@ import ./layout { Table }
 import ./listing { Lister }
 import ./mat { Pad }
 import ./scoring { Scorecard }
+import ./spotting
 import ./walk
 
 const steps_per_line = 80
@@ -99,23 +100,11 @@ fn judge(options: Judge) {
 fn spot(options: Spot) {
   moves = input.read_book(options.book.path())
   machine = Automaton.new(moves)
-  var dance = Dance.new(io.reader_or_stdin(options.dance?.path()))
+  dance = Dance.new(io.reader_or_stdin(options.dance?.path()))
   var table = Table.new(machine)
-  var danced = 0
   if options.rehearsal is some(file) { table = rehearse(table, file.path()) }
 
-  lister = Lister.new(moves, table.chains(machine.chains))
-  var row = table.start
-  while dance.next_piece() is some(steps) {
-    var landings = lister.find(table, row, steps, danced)
-    for pad in steps.last_items(table.longest_move) { row = table.next(row, pad) }
-    danced += steps.size
-
-    // The output is flushed after each piece, so a live dancer sees a move as it's landed.
-    io.with_stdout(add => {
-      while not landings.are_listed() { add(lister.list(edit landings, 1 << 20)) }
-    })
-  }
+  spotting.spot(table, Lister.new(moves, table.chains(machine.chains)), dance)
 }
 
 fn invent(options: Invent) {

@@ -1,0 +1,33 @@
+import system { FakeDisk, FakeStdout }
+import ./automaton { Automaton }
+import ./book { Move }
+import ./mat
+import ./plain
+
+with Fs, Disk, FileInfo, FileControl = FakeDisk.new(), Stdout, Console = FakeStdout.new()
+
+fn spot_text(moves: [Move], text: Str, batch: Size) {
+  machine = Automaton.new(moves)
+  table = Table.new(machine)
+  Fs.files["dance"] = copy text.bytes
+  spot(table, Lister.new(moves, table.chains(machine.chains)), Dance.new(io.reader("dance")), batch)
+}
+
+test "cores print the pieces in order, however many batches each takes" (seed: Int, batch: u16) {
+  sample = plain.sample(seed)
+
+  // The white space is enough for several pieces.
+  spot_text(
+    sample.moves,
+    mat.spell(sample.steps).replace("q", "q" + " ".repeat(40)),
+    1 + Int(batch),
+  )
+  expect Stdout.out.utf8_lossy() == plain.listing(sample.moves, sample.steps)
+}
+
+test "a move can span several pieces, and all before a mistake are printed" {
+  moves = book.parse("A: qwe\nB: w")
+  text = ["q", "w", "e", "w", "!", "w"].join(" ".repeat(9000))
+  expect spot_text(moves, text, 1) fails input.Invalid { .. }
+  expect Stdout.out.utf8_lossy() == "2-2 B\n1-3 A\n4-4 B\n"
+}
