@@ -5,6 +5,7 @@ import ./input { Dance, Invalid }
 import ./layout { Table }
 import ./mat { NotAPad, Pad }
 import ./race
+import ./recording { Clip }
 import ./tally { Stretch, Tally }
 
 // A file's stretches get shorter toward its end, so that the cores finish together.
@@ -29,8 +30,8 @@ type Jobs { dance: Dance, unread: (Size, Size)?, longest: Size, given: Size = 0 
 pub fn judge(
   built: Table,
   table: Table,
-  opening: [Pad],
-  timed: [Pad],
+  opening: Clip,
+  timed: Clip,
   take dance: Dance,
   file: io.File?,
   longest: Size = longest_stretch,
@@ -78,10 +79,10 @@ fn Jobs.next_source(edit self) -> Source? {
   :bytes(at, size)
 }
 
-fn count(table: Table, source: Source, opening: [Pad], file: io.File?) -> Stretch {
+fn count(table: Table, source: Source, opening: Clip, file: io.File?) -> Stretch {
   var stretch = Stretch.new(table)
   match source {
-    :opening => for piece in opening.chunks(input.piece_size) { stretch.feed(table, piece) }
+    :opening => opening.replay(piece => stretch.feed(table, piece))
     :steps(steps) => for piece in steps.chunks(input.piece_size) { stretch.feed(table, piece) }
     :bytes(at, size) => {
       opened = file else panic("only a file's stretches are given as bytes")

@@ -3,6 +3,7 @@ import ./automaton { Automaton }
 import ./book { Move }
 import ./mat
 import ./plain
+import ./recording { Recording }
 
 with Fs, Disk, FileInfo, FileControl = FakeDisk.new()
 
@@ -19,9 +20,17 @@ fn judged(
   Fs.files["dance"] = copy text.bytes
   file = io.open("dance")
   var dance = Dance.new(file.reader())
-  opening = dance.read_ahead(Int(has_opening))
+  opening = Recording.read(edit dance, Int(has_opening))
   shared: io.File? = if is_stream { none } else { io.open("dance") }
-  tally = judge(table, table, opening, [], dance, shared, longest).tally
+  tally = judge(
+    table,
+    table,
+    opening.clip(0, opening.size()),
+    opening.clip(0, 0),
+    dance,
+    shared,
+    longest,
+  ).tally
   (tally.steps, table.chains(machine.chains).count_landings(tally.visits))
 }
 

@@ -109,9 +109,23 @@ pub fn Table.cell_count(self) -> Size {
   }
 }
 
-// Returns how many cells a cache line of 64 bytes holds.
-pub fn Table.cells_per_line(self) -> Size {
-  if @cells is :narrow(_) { 32 } else { 16 }
+// Returns the shift that takes a cell's number to that of its cache line of 64 bytes.
+pub fn Table.line_shift(self) -> Size {
+  if @cells is :narrow(_) { 5 } else { 4 }
+}
+
+pub fn Table.line_count(self) -> Size { @cell_count().ceil_div(1 << @line_shift()) }
+
+// Becomes a copy of another layout of the same automaton, without moving in memory.
+pub fn Table.copy_from(edit self, other: Table) {
+  match edit @cells {
+    :narrow(cells) if other.cells is :narrow(others) => cells.copy_from(others)
+    :wide(cells) if other.cells is :wide(others) => cells.copy_from(others)
+    else => panic("renumbering keeps the width of the cells")
+  }
+
+  @states.copy_from(other.states)
+  @start = other.start
 }
 
 // Returns how many rows come before the divide. No other row lands a move.

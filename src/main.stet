@@ -10,7 +10,8 @@ import ./input { Dance }
 import ./judging { Verdict }
 import ./layout { Table }
 import ./listing { Lister }
-import ./mat { Pad }
+import ./mat
+import ./recording { Clip, Recording }
 import ./scoring { Scorecard }
 import ./spotting
 import ./walk
@@ -70,9 +71,9 @@ fn rehearse(built: Table, path: Path) -> Table {
   built.renumbered(visits)
 }
 
-fn rehearse_on(built: Table, steps: [Pad]) -> Table {
-  var visits = List.filled(built.states.size, 0)
-  _ = walk.count_visits(built, built.start, steps, edit visits)
+fn rehearse_on(built: Table, steps: Clip) -> Table {
+  var visits = List.filled(built.states.size, 0), row = built.start
+  steps.replay(piece => { row = walk.count_visits(built, row, piece, edit visits) })
   built.renumbered(visits)
 }
 
@@ -86,12 +87,13 @@ fn judge(options: Judge) {
 
   // With no rehearsal, the first fifth of the opening serves as one. Those steps aren't timed,
   // since they would flatter the renumbered table.
-  opening = dance.read_ahead(opening_size)
-  sample = opening.first_items(opening_size)
-  rehearsed = if from_file is none { sample.size / 5 } else { 0 }
-  table = take from_file else rehearse_on(built, sample[..rehearsed])
+  opening = Recording.read(edit dance, opening_size)
+  sample_size = min(opening.size(), opening_size)
+  rehearsed = if from_file is none { sample_size / 5 } else { 0 }
+  table = take from_file else rehearse_on(built, opening.clip(0, rehearsed))
 
-  Verdict { tally, timing } = judging.judge(built, table, opening, sample[rehearsed..], dance, file)
+  (whole, timed) = (opening.clip(0, opening.size()), opening.clip(rehearsed, sample_size))
+  Verdict { tally, timing } = judging.judge(built, table, whole, timed, dance, file)
   landings = table.chains(machine.chains).count_landings(tally.visits)
   io.with_stdout(add => add(Scorecard.new(moves, landings, tally.steps).text(options.top)))
   io.print_error("\n" + timing)

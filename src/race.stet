@@ -1,8 +1,7 @@
 // Times the table before and after renumbering, on the same steps.
 import unicode
-import ./input
 import ./layout { Table }
-import ./mat { Pad }
+import ./recording { Clip }
 import ./walk
 
 // A shorter walk is over within a few ticks of the clock.
@@ -18,41 +17,39 @@ const busy_percent = 90
 data Runner { times: List<Duration>, busy_lines: Size }
 data Race { steps: Size, before: Runner, after: Runner }
 
-pub fn report(before: Table, after: Table, steps: [Pad]) -> Text {
+pub fn report(before: Table, after: Table, steps: Clip) -> Text {
   if steps.size < fewest_steps { return "The dance is too short to time the table." }
 
+  var track = copy before
   var race = Race {
     steps: steps.size,
-    before: warm_up(before, steps),
-    after: warm_up(after, steps),
+    before: warm_up(before, steps, edit track),
+    after: warm_up(after, steps, edit track),
   }
 
   for round in 0..round_count {
     // The tables take turns to go first, so that a machine that's speeding up favors neither.
-    if round % 2 == 0 { race.before.times.push(time(before, steps)) }
-    race.after.times.push(time(after, steps))
-    if round % 2 == 1 { race.before.times.push(time(before, steps)) }
+    if round % 2 == 0 { race.before.times.push(time(before, steps, edit track)) }
+    race.after.times.push(time(after, steps, edit track))
+    if round % 2 == 1 { race.before.times.push(time(before, steps, edit track)) }
   }
 
   race.text()
 }
 
-fn warm_up(table: Table, steps: [Pad]) -> Runner {
-  var lines = List.filled(table.cell_count().ceil_div(table.cells_per_line()), 0)
-  var row = table.start
-  for piece in steps.chunks(input.piece_size) {
-    row = walk.count_lines(table, row, piece, edit lines)
-  }
-
+fn warm_up(table: Table, steps: Clip, edit track: Table) -> Runner {
+  track.copy_from(table)
+  var lines = List.filled(track.line_count(), u32(0)), row = track.start
+  steps.replay(piece => { row = walk.count_lines(track, row, piece, edit lines) })
   Runner { times: [], busy_lines: fewest_lines(lines, busy_percent) }
 }
 
 // Returns the fewest cache lines that this share of the steps read, given each line's steps.
-fn fewest_lines(take lines: List<Int>, percent: Int) -> Size {
+fn fewest_lines(take lines: List<u32>, percent: Int) -> Size {
   require 0 <= percent <= 100
 
-  lines.sort_by_int(steps => -steps)
-  wanted = (lines.sum() * percent).ceil_div(100)
+  lines.sort_by_int(steps => -Int(steps))
+  wanted = (Int(lines.sum()) * percent).ceil_div(100)
   var count: Size = 0, covered = 0
   while covered < wanted {
     covered += lines[count]
@@ -62,15 +59,15 @@ fn fewest_lines(take lines: List<Int>, percent: Int) -> Size {
   count
 }
 
-// Each round walks a new copy, so that neither table keeps a lucky place in memory.
-fn time(original: Table, steps: [Pad]) -> Duration {
-  var table = copy original, visits = List.filled(table.landing_rows(), u32(0)), row = table.start
-  started = Clock.monotonic()
-  for piece in steps.chunks(input.piece_size) {
-    row = walk.count_landings(table, row, piece, edit visits)
-  }
-
-  elapsed = Clock.monotonic() - started
+// Both tables are copied to the same track, so that neither has a luckier place in memory.
+fn time(table: Table, steps: Clip, edit track: Table) -> Duration {
+  track.copy_from(table)
+  var visits = List.filled(track.landing_rows(), u32(0)), row = track.start, elapsed = 0s
+  steps.replay(piece => {
+    started = Clock.monotonic()
+    row = walk.count_landings(track, row, piece, edit visits)
+    elapsed += Clock.monotonic() - started
+  })
 
   // Reading the counts stops the compiler from dropping the walk.
   if visits.sum() > steps.size { panic("a timed walk lost count of its steps") }

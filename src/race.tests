@@ -1,5 +1,7 @@
 import ./automaton { Automaton }
 import ./book
+import ./mat
+import ./recording { Recording }
 
 fn runner(microseconds: [Int], busy_lines: Size = 1) -> Runner {
   Runner { times: microseconds.map(n => n * 1us), busy_lines }
@@ -44,8 +46,11 @@ test "each table is raced on the same steps" {
   _ = walk.count_visits(before, before.start, steps, edit visits)
   after = before.renumbered(visits)
 
-  lines = report(before, after, steps).lines().map(line => Text(line))
+  var recording = Recording.new()
+  recording.extend(steps)
+  lines = report(before, after, recording.clip(0, steps.size)).lines().map(line => Text(line))
   expect lines[2].starts_with("As built") and lines[2].ends_with(" 2")
   expect lines[3].starts_with("Renumbered") and lines[3].ends_with(" 1")
-  expect report(before, after, steps[1..]) == "The dance is too short to time the table."
+  expect report(before, after, recording.clip(1, steps.size))
+    == "The dance is too short to time the table."
 }

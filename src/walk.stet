@@ -50,12 +50,12 @@ pub simd fn count_lines(
   table: Table,
   from: RowNumber,
   steps: [Pad],
-  edit lines: [Int],
+  edit lines: [u32],
 ) -> RowNumber {
-  per_line = table.cells_per_line()
-  if steps.first() is some(pad) { lines[(from * pad_count + pad) / per_line] += 1 }
+  shift = table.line_shift()
+  if steps.first() is some(pad) { lines[(from * pad_count + pad) >> shift] += 1 }
   each_visit(table, from, steps, table.states.size, (at, row) => {
-    if steps.get(at + 1) is some(pad) { lines[(row * pad_count + pad) / per_line] += 1 }
+    if steps.get(at + 1) is some(pad) { lines[(row * pad_count + pad) >> shift] += 1 }
   })
 }
 

@@ -33,10 +33,10 @@ test "pieces, and renumbering between them, change nothing" (seed: Int) {
 
 fn expect_lanes_match_steps(table: Table, steps: [Pad]) {
   blank_rows = List.filled(table.states.size, 0)
-  blank_lines = List.filled(table.cell_count().ceil_div(table.cells_per_line()), 0)
+  blank_lines = List.filled(table.line_count(), u32(0))
   var row = table.start, visits = copy blank_rows, lines = copy blank_lines
   for pad in steps {
-    lines[(row * pad_count + pad) / table.cells_per_line()] += 1
+    lines[(row * pad_count + pad) / if table.cells is :narrow(_) { 32 } else { 16 }] += 1
     row = table.next(row, pad)
     visits[row] += 1
   }
