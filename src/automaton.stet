@@ -8,6 +8,9 @@ import ./mat { Pad, pad_count }
 pub type State = u32
 pub const start: State = 0
 
+// A state is fetched this many turns before it's needed.
+const fetch_ahead = 12
+
 // The book has more states than a State can number.
 pub data TooManyStates {}
 
@@ -37,6 +40,11 @@ pub fn Automaton.new(moves: [Move]) -> Automaton {
     chains: Chains { first: [none], next: moves.map(_ => none), longest_first },
   }
 
+  // Moves may share any number of states, so a very large book's lists grow as they go.
+  most_states = min(1 + moves.sum(move => move.steps.size), 1 << 20)
+  automaton.next.reserve(most_states)
+  automaton.chains.first.reserve(most_states)
+
   var ends = List<State>()
   for move in moves { ends.push(automaton.add_path(move.steps)) }
 
@@ -49,6 +57,8 @@ pub fn Automaton.new(moves: [Move]) -> Automaton {
   automaton.link_fallbacks()
   automaton
 }
+
+pub fn Automaton.into_chains(take self) -> Chains { take @chains }
 
 // Adds steps to the trie, and returns the state that they end at. No edge of a trie leads to the
 // start, so until `link_fallbacks` has run, `start` marks an edge that's missing.
@@ -72,17 +82,32 @@ fn Automaton.add_path(edit self, steps: [Pad]) -> State {
 // which supplies its missing edges and the tail of its chain. Going breadth first means that a
 // fallback is always complete before it's used.
 fn Automaton.link_fallbacks(edit self) {
-  var waiting = Deque<(State, State)>()
-  for child in @next[start] {
-    if child != start { waiting.push_back((child, start)) }
-  }
+  var level = @next[start].filter(child => child != start).map(child => (child, start))
+  var deeper = List<(State, State)>()
+  while not level.is_empty() {
+    var count: Size = 0
+    for at, (state, fallback) in level {
+      if level.get(at + fetch_ahead) is some((later, its_fallback)) {
+        @next.prefetch(later)
+        @next.prefetch(its_fallback)
+        @chains.first.prefetch(later)
+        @chains.first.prefetch(its_fallback)
+      }
 
-  while waiting.pop_front() is some((state, fallback)) {
-    @chains.extend(state, @chains.first[fallback])
-    for pad in 0..pad_count {
-      (child, detour) = (@next[state][pad], @next[fallback][pad])
-      if child == start { @next[state][pad] = detour } else { waiting.push_back((child, detour)) }
+      @chains.extend(state, @chains.first[fallback])
+      if deeper.size < count + pad_count { deeper.grow_by(1024, (start, start)) }
+
+      // A missing child is stored too, and then overwritten, so that it needs no branch.
+      (children, detours) = (@next[state], @next[fallback])
+      for pad in 0..pad_count {
+        deeper[count] = (children[pad], detours[pad])
+        count += Int(children[pad] != start)
+        @next[state][pad] = children[pad] + detours[pad] * u32(children[pad] == start)
+      }
     }
+
+    deeper.truncate(count)
+    swap(edit level, edit deeper)
   }
 }
 

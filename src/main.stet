@@ -3,7 +3,8 @@
 import cli
 import io
 import system
-import ./automaton { Automaton }
+import ./automaton { Automaton, Chains }
+import ./book { Move }
 import ./choreographer
 import ./dancer { Dancer }
 import ./input { Dance }
@@ -59,6 +60,13 @@ Judge is cli.Cli { book as "BOOK", dance as "DANCE" }
 Spot is cli.Cli { book as "BOOK", dance as "DANCE" }
 Perform is cli.Cli { book as "BOOK", style as "--style" }
 
+// Once there's a table, the automaton's own transitions aren't needed.
+fn build(moves: [Move]) -> (Table, Chains) {
+  machine = Automaton.new(moves)
+  table = Table.new(machine)
+  (table, machine.into_chains())
+}
+
 // Returns the table renumbered for the steps in a file.
 fn rehearse(built: Table, path: Path) -> Table {
   var rehearsal = Dance.new(io.reader(path))
@@ -79,8 +87,7 @@ fn rehearse_on(built: Table, steps: Clip) -> Table {
 
 fn judge(options: Judge) {
   moves = input.read_book(options.book.path())
-  machine = Automaton.new(moves)
-  built = Table.new(machine)
+  (built, chains) = build(moves)
   file = if options.dance is some(named) { io.open(named.path()) } else { io.open_stdin() }
   var dance = Dance.new(if file is some(opened) { opened.reader() } else { io.stdin() })
   from_file = options.rehearsal.map(named => rehearse(built, named.path()))
@@ -94,19 +101,17 @@ fn judge(options: Judge) {
 
   (whole, timed) = (opening.clip(0, opening.size()), opening.clip(rehearsed, sample_size))
   Verdict { tally, timing } = judging.judge(built, table, whole, timed, dance, file)
-  landings = table.chains(machine.chains).count_landings(tally.visits)
+  landings = table.chains(chains).count_landings(tally.visits)
   io.with_stdout(add => add(Scorecard.new(moves, landings, tally.steps).text(options.top)))
   io.print_error("\n" + timing)
 }
 
 fn spot(options: Spot) {
   moves = input.read_book(options.book.path())
-  machine = Automaton.new(moves)
+  (built, chains) = build(moves)
   dance = Dance.new(io.reader_or_stdin(options.dance?.path()))
-  var table = Table.new(machine)
-  if options.rehearsal is some(file) { table = rehearse(table, file.path()) }
-
-  spotting.spot(table, Lister.new(moves, table.chains(machine.chains)), dance)
+  table = if options.rehearsal is some(named) { rehearse(built, named.path()) } else { built }
+  spotting.spot(table, Lister.new(moves, table.chains(chains)), dance)
 }
 
 fn invent(options: Invent) {
