@@ -6,6 +6,7 @@
 //
 // The rows that land a move come before those that don't, so a row's number says which kind it is.
 // Each kind is ranked outward from the divide, which puts the busiest rows of all in the middle.
+import parallel
 import ./automaton { Automaton, Chains, State }
 import ./mat { Pad, pad_count }
 
@@ -13,6 +14,9 @@ pub type RowNumber = Size
 type Block = u32
 
 const narrow_blocks = 1 << 16
+
+// A core fills this many rows at a time.
+const rows_per_pass = 8192
 
 // Each row has a cell for each pad.
 pub type Cells = narrow(List<u16>) | wide(List<Block>)
@@ -80,7 +84,7 @@ fn row_in(block: Block, pad: Pad) -> RowNumber { Int(block) * pad_count + pad }
 inline fn Cells.of(
   row_count: Size,
   is_narrow: Bool,
-  block_after: fn(RowNumber, Pad) -> Block,
+  block_after: pure fn(RowNumber, Pad) -> Block,
 ) -> Cells {
   if is_narrow {
     :narrow(filled_rows(row_count, u16(0), (row, pad) => u16(block_after(row, pad))))
@@ -92,12 +96,16 @@ inline fn Cells.of(
 inline fn filled_rows<T: Plain>(
   row_count: Size,
   blank: T,
-  cell: fn(RowNumber, Pad) -> T,
+  cell: pure fn(RowNumber, Pad) -> T,
 ) -> List<T> {
   var cells = List.filled(row_count * pad_count, blank)
-  for row in 0..row_count {
-    for pad in 0..pad_count { cells[row * pad_count + pad] = cell(row, Pad(pad)) }
-  }
+  cells.parallel_chunks(rows_per_pass * pad_count, (first, edit part) => {
+    for row in 0..part.size / pad_count {
+      for pad in 0..pad_count {
+        part[row * pad_count + pad] = cell(first / pad_count + row, Pad(pad))
+      }
+    }
+  })
 
   cells
 }
@@ -152,40 +160,36 @@ fn Table.block_after(self, row: RowNumber, pad: Pad) -> Block {
 }
 
 // Returns the table with its rows ranked by their visits. Ties keep their order.
-pub fn Table.renumbered(self, visits: [Int]) -> Table {
+pub fn Table.renumbered(self, visits: [u32]) -> Table {
   require visits.size == @states.size
 
-  var old_rows = List.filled(@states.size, RowNumber(0))
+  // A row keeps its pad and its side of the divide, so each pad's column is ranked by itself.
+  columns = parallel.filled_by(pad_count, pad => @ranked_column(Pad(pad), visits))
   var new_blocks = List.filled(@states.size, Block(0))
-  for lands in [true, false] {
-    count = if lands { @landing_blocks } else { @states.size / pad_count - @landing_blocks }
-    places = List.filled_by(count, rank => ranked_block(@landing_blocks, lands, rank))
-    for pad in 0..pad_count {
-      for rank, was in busiest_first(places.map(block => row_in(block, Pad(pad))), visits) {
-        old_rows[row_in(places[rank], Pad(pad))] = was
-        new_blocks[was] = places[rank]
-      }
+  var states = List.filled(@states.size, automaton.start)
+  for pad, column in columns {
+    for now, was in column {
+      new_blocks[row_in(was, Pad(pad))] = Block(now)
+      states[row_in(Block(now), Pad(pad))] = @states[row_in(was, Pad(pad))]
     }
   }
 
   Table {
-    cells: Cells.of(
-      @states.size,
-      @cells is :narrow(_),
-      (row, pad) => new_blocks[@next(old_rows[row], pad)],
-    ),
-    states: old_rows.map(was => @states[was]),
+    cells: Cells.of(@states.size, @cells is :narrow(_), (row, pad) => {
+      was = row_in(columns[row % pad_count][row / pad_count], Pad(row % pad_count))
+      new_blocks[@next(was, pad)]
+    }),
+    states,
     landing_blocks: @landing_blocks,
     start: row_in(new_blocks[@start], Pad(@start % pad_count)),
     longest_move: @longest_move,
   }
 }
 
-fn busiest_first(take rows: List<RowNumber>, visits: [Int]) -> List<RowNumber> {
-  claim result.size == (old rows).size
-  claim every row in old rows { result.has(row) }
-  claim every at in 1..result.size { visits[result[at - 1]] >= visits[result[at]] }
-
-  rows.sort_by_int(row => -visits[row])
-  rows
+// Returns the blocks in the order that their rows for this pad should take.
+fn Table.ranked_column(self, pad: Pad, visits: [u32]) -> List<Block> {
+  var blocks = List.filled_by(@states.size / pad_count, block => Block(block))
+  blocks[..@landing_blocks].sort_by_int(block => visits[row_in(block, pad)])
+  blocks[@landing_blocks..].sort_by_int(block => -Int(visits[row_in(block, pad)]))
+  blocks
 }

@@ -3,7 +3,7 @@ import ./plain
 import ./walk
 
 fn rehearsed(table: Table, steps: [Pad]) -> Table {
-  var visits = List.filled(table.states.size, 0)
+  var visits = List.filled(table.states.size, u32(0))
   _ = walk.count_visits(table, table.start, steps, edit visits)
   table.renumbered(visits)
 }

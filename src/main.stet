@@ -13,9 +13,9 @@ import ./layout { Table }
 import ./listing { Lister }
 import ./mat
 import ./recording { Clip, Recording }
+import ./rehearsal { Rehearsal }
 import ./scoring { Scorecard }
 import ./spotting
-import ./walk
 
 const steps_per_line = 80
 
@@ -69,20 +69,15 @@ fn build(moves: [Move]) -> (Table, Chains) {
 
 // Returns the table renumbered for the steps in a file.
 fn rehearse(built: Table, path: Path) -> Table {
-  var rehearsal = Dance.new(io.reader(path))
-  var visits = List.filled(built.states.size, 0)
-  var row = built.start
-  while rehearsal.next_piece() is some(steps) {
-    row = walk.count_visits(built, row, steps, edit visits)
-  }
-
-  built.renumbered(visits)
+  var dance = Dance.new(io.reader(path)), rehearsal = Rehearsal.new(built)
+  while dance.next_piece() is some(piece) { rehearsal.feed(piece) }
+  rehearsal.renumbered()
 }
 
 fn rehearse_on(built: Table, steps: Clip) -> Table {
-  var visits = List.filled(built.states.size, 0), row = built.start
-  steps.replay(piece => { row = walk.count_visits(built, row, piece, edit visits) })
-  built.renumbered(visits)
+  var rehearsal = Rehearsal.new(built)
+  steps.replay(piece => rehearsal.feed(piece))
+  rehearsal.renumbered()
 }
 
 fn judge(options: Judge) {

@@ -65,7 +65,7 @@ fn time(table: Table, steps: Clip, edit track: Table) -> Duration {
   var visits = List.filled(track.landing_rows(), u32(0)), row = track.start, elapsed = 0s
   steps.replay(piece => {
     started = Clock.monotonic()
-    row = walk.count_landings(track, row, piece, edit visits)
+    row = walk.count_visits(track, row, piece, edit visits)
     elapsed += Clock.monotonic() - started
   })
 

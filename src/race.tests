@@ -42,7 +42,7 @@ test "each table is raced on the same steps" {
   // As built, the two busy states are on different cache lines.
   before = Table.new(Automaton.new(book.parse("A: eq\nB: qq\nC: ww")))
   steps = mat.decode("q".repeat(5000) + "w".repeat(5000))
-  var visits = List.filled(before.states.size, 0)
+  var visits = List.filled(before.states.size, u32(0))
   _ = walk.count_visits(before, before.start, steps, edit visits)
   after = before.renumbered(visits)
 

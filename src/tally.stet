@@ -18,7 +18,7 @@ pub fn Stretch.feed(edit self, table: Table, steps: [Pad]) {
   kept = steps.first_items(table.longest_move - @seam.first_steps.size)
   @seam.first_steps.extend(kept)
   for pad in kept { @seam.end = table.next(@seam.end, pad) }
-  @seam.end = walk.count_landings(table, @seam.end, steps[kept.size..], edit @visits)
+  @seam.end = walk.count_visits(table, @seam.end, steps[kept.size..], edit @visits)
   @seam.size += steps.size
 }
 
@@ -43,7 +43,11 @@ pub fn Tally.add(edit self, table: Table, number: Size, take stretch: Stretch) {
   for row, count in stretch.visits { @visits[row] += count }
   @early[number] = take stretch.seam
   while @early.swap_remove(@joined) is some(seam) {
-    @row = walk.count_visits(table, @row, seam.first_steps, edit @visits)
+    for pad in seam.first_steps {
+      @row = table.next(@row, pad)
+      if @row < @visits.size { @visits[@row] += 1 }
+    }
+
     if seam.size > seam.first_steps.size { @row = seam.end }
     @steps += seam.size
     @joined += 1

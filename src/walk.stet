@@ -18,18 +18,6 @@ pub simd fn count_visits(
   table: Table,
   from: RowNumber,
   steps: [Pad],
-  edit visits: [Int],
-) -> RowNumber {
-  claim never allocates
-
-  each_visit(table, from, steps, visits.size, (_, row) => { visits[row] += 1 })
-}
-
-// The same, for a stretch that's short enough for smaller counts, which take less of the cache.
-pub simd fn count_landings(
-  table: Table,
-  from: RowNumber,
-  steps: [Pad],
   edit visits: [u32],
 ) -> RowNumber {
   claim never allocates

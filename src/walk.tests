@@ -7,14 +7,14 @@ test "pieces, and renumbering between them, change nothing" (seed: Int) {
   sample = plain.sample(seed)
   machine = Automaton.new(sample.moves)
   built = Table.new(machine)
-  var whole = List.filled(built.states.size, 0)
+  var whole = List.filled(built.states.size, u32(0))
   end = count_visits(built, built.start, sample.steps, edit whole)
 
   var rng = random.stream(seed, 1), at = 0, table = copy built, row = table.start
   var by_state = List.filled(machine.next.size, 0)
   while at < sample.steps.size {
     piece = sample.steps[at..].first_items(rng.below(if rng.chance(0.5) { 4 } else { 400 }))
-    var visits = List.filled(table.states.size, 0)
+    var visits = List.filled(table.states.size, u32(0))
     row = count_visits(table, row, piece, edit visits)
     at += piece.size
     for number, count in visits { by_state[table.states[number]] += count }
@@ -27,12 +27,13 @@ test "pieces, and renumbering between them, change nothing" (seed: Int) {
 
   for number, count in whole { by_state[built.states[number]] -= count }
   expect by_state.all(count => count == 0) and table.states[row] == built.states[end]
-  expect built.chains(machine.chains).count_landings(whole[..built.landing_rows()])
+  expect built.chains(machine.chains)
+      .count_landings(whole[..built.landing_rows()].map(count => Int(count)))
     == plain.counts(sample.moves, sample.steps)
 }
 
 fn expect_lanes_match_steps(table: Table, steps: [Pad]) {
-  blank_rows = List.filled(table.states.size, 0)
+  blank_rows = List.filled(table.states.size, u32(0))
   blank_lines = List.filled(table.line_count(), u32(0))
   var row = table.start, visits = copy blank_rows, lines = copy blank_lines
   for pad in steps {
