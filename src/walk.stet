@@ -64,9 +64,9 @@ inline fn each_visit(
     if at == lead_in and lane_size > lead_in / 4 and table.cell_count() <= 1 << 32 {
       row = match table.cells {
         :narrow(cells) =>
-          walk_lanes(table, steps, lane_size, u32(row_count), cell => cells[cell], visit)
+          walk_lanes(table, steps, lane_size, i32(row_count), cell => cells[cell], visit)
         :wide(cells) =>
-          walk_lanes(table, steps, lane_size, u32(row_count), cell => cells[cell], visit)
+          walk_lanes(table, steps, lane_size, i32(row_count), cell => cells[cell], visit)
       }
 
       at += lane_size * lane_count
@@ -87,7 +87,7 @@ inline fn walk_lanes(
   table: Table,
   steps: [Pad],
   lane_size: Size,
-  row_count: u32,
+  row_count: i32,
   read_cell: fn(u32) -> u32,
   visit: fn(Size, RowNumber),
 ) -> RowNumber {
@@ -114,7 +114,11 @@ inline fn walk_lanes(
     }
 
     for lane in 0..lane_count { cells[lane] = rows[lane] * pad_count + (words[lane] & 0xff) }
-    if at >= table.longest_move { wanted = masks.bitmask_x64(lane => rows[lane] < row_count) }
+
+    // AVX2 only compares signed numbers in one instruction.
+    if at >= table.longest_move {
+      wanted = masks.bitmask_x64(lane => i32(rows[lane]) < row_count)
+    }
   }
 
   each_lane(wanted, lane => visit(table.longest_move + (lane + 1) * lane_size - 1, rows[lane]))
