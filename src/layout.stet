@@ -124,15 +124,22 @@ pub fn Table.line_shift(self) -> Size {
 
 pub fn Table.line_count(self) -> Size { @cell_count().ceil_div(1 << @line_shift()) }
 
-// Becomes a copy of another layout of the same automaton, without moving in memory.
+// Returns a table that can be walked, and has no record of what its rows stand for.
+pub fn Table.without_states(take self) -> Table {
+  @states = []
+  self
+}
+
+// Becomes another layout of the same automaton, without moving in memory.
 pub fn Table.copy_from(edit self, other: Table) {
+  require @states.is_empty()
+
   match edit @cells {
     :narrow(cells) if other.cells is :narrow(others) => cells.copy_from(others)
     :wide(cells) if other.cells is :wide(others) => cells.copy_from(others)
     else => panic("renumbering keeps the width of the cells")
   }
 
-  @states.copy_from(other.states)
   @start = other.start
 }
 

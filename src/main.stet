@@ -94,9 +94,11 @@ fn judge(options: Judge) {
   rehearsed = if from_file is none { sample_size / 5 } else { 0 }
   table = take from_file else rehearse_on(built, opening.clip(0, rehearsed))
 
+  by_row = table.chains(chains)
+  (before, after) = (built.without_states(), table.without_states())
   (whole, timed) = (opening.clip(0, opening.size()), opening.clip(rehearsed, sample_size))
-  Verdict { tally, timing } = judging.judge(built, table, whole, timed, dance, file)
-  landings = table.chains(chains).count_landings(tally.visits)
+  Verdict { tally, timing } = judging.judge(before, after, whole, timed, dance, file)
+  landings = by_row.count_landings(tally.visits)
   io.with_stdout(add => add(Scorecard.new(moves, landings, tally.steps).text(options.top)))
   io.print_error("\n" + timing)
 }

@@ -20,7 +20,7 @@ data Race { steps: Size, before: Runner, after: Runner }
 pub fn report(before: Table, after: Table, steps: Clip) -> Text {
   if steps.size < fewest_steps { return "The dance is too short to time the table." }
 
-  var track = copy before
+  var track = before.without_states()
   var race = Race {
     steps: steps.size,
     before: warm_up(before, steps, edit track),

@@ -42,7 +42,7 @@ pub simd fn count_lines(
 ) -> RowNumber {
   shift = table.line_shift()
   if steps.first() is some(pad) { lines[(from * pad_count + pad) >> shift] += 1 }
-  each_visit(table, from, steps, table.states.size, (at, row) => {
+  each_visit(table, from, steps, table.cell_count() / pad_count, (at, row) => {
     if steps.get(at + 1) is some(pad) { lines[(row * pad_count + pad) >> shift] += 1 }
   })
 }
