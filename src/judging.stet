@@ -13,16 +13,13 @@ const longest_stretch = 1 << 24
 const shortest_stretch = 1 << 18
 const stretches_per_core = 4
 
-// A stream has to be read in order, so its stretches are handed over in memory.
-const streamed_stretch = 1 << 19
-
 pub data Verdict { tally: Tally, timing: Text = "" }
 
 type Job = time_tables | count(number: Size, Source)
 type Source = opening | bytes(at: Size, size: Size) | steps(List<Pad>)
 type Outcome = timed(Text) | counted(number: Size, Stretch)
 
-type Jobs { dance: Dance, unread: (Size, Size)?, longest: Size, given: Size = 0 }
+type Jobs { dance: Dance, unread: (Size, Size)?, shortest: Size, longest: Size, given: Size = 0 }
 
 // Counts the opening, which has been read from the dance, and then the rest of it. `file` is the
 // one that the dance reads, if there is one. Only tests pass `longest`, to cut a short dance into
@@ -38,8 +35,11 @@ pub fn judge(
 ) -> Verdict {
   name = copy dance.name()
   unread = if file is none { none } else { dance.unread_bytes() }
+
+  // Each stretch has a count for each landing row, so it has to be long enough to repay those.
+  shortest = max(shortest_stretch, 4 * table.landing_rows())
   (verdict, _) = cores.fold_stream(
-    Jobs { dance, unread, longest },
+    Jobs { dance, unread, shortest, longest },
     Jobs.next,
     :any_order,
     Verdict { tally: Tally.new(table) },
@@ -65,8 +65,9 @@ fn Jobs.next(edit self) -> Job? fails io.Error | Invalid {
 }
 
 fn Jobs.next_source(edit self) -> Source? {
+  // A stream has to be read in order, so its stretches are handed over in memory.
   some((at, end)) = @unread else {
-    steps = @dance.read_ahead(min(streamed_stretch, @longest))
+    steps = @dance.read_ahead(min(2 * @shortest, @longest))
     return if steps.is_empty() { none } else { :steps(steps) }
   }
 
@@ -74,7 +75,7 @@ fn Jobs.next_source(edit self) -> Source? {
   if left == 0 { return none }
 
   share = left / (cores.count() * stretches_per_core)
-  size = min(max(share, shortest_stretch), min(left, @longest))
+  size = min(max(share, @shortest), min(left, @longest))
   @unread = (at + size, end)
   :bytes(at, size)
 }

@@ -51,6 +51,7 @@ fn likely_letter_table() -> [u8; 32] {
 inline fn is_step(byte: u8) -> Bool { likely_letters[byte & 31] == byte }
 
 const block_size = 64
+const many_gaps = 16
 
 // Bytes that aren't steps are stored too, for the caller to overwrite.
 inline fn decode_block(text: [u8], edit steps: [Pad]) {
@@ -70,6 +71,18 @@ pub simd fn decode_into(text: [u8], edit steps: [Pad]) -> Size {
     block = text[at..at + block_size]
     decode_block(block, edit steps[at - gaps..at - gaps + block_size])
     var others = masks.bitmask_x64(k => not is_step(block[k]))
+    if others.count_ones() > many_gaps and others == masks.bitmask_x64(k => block[k].is_space()) {
+      // Here it's quicker to go by the steps than by the gaps.
+      var left = ~others, count = at - gaps
+      while left != 0 {
+        steps[count] = likely_pads[block[masks.first_set_bit(left)] & 31]
+        count += 1
+        left = masks.clear_first_set_bit(left)
+      }
+
+      (gaps, others) = (gaps + others.count_ones(), 0)
+    }
+
     while others != 0 {
       gap = at + masks.first_set_bit(others)
       count = gap - gaps

@@ -60,8 +60,9 @@ inline fn each_visit(
   lane_size = (steps.size - lead_in - word_size) / lane_count
   var row = from, at: Size = 0
   while at < steps.size {
-    // Lanes only pay if they're not mostly lead-in, and they number cells in 32 bits.
-    if at == lead_in and lane_size > lead_in / 4 and table.cell_count() <= 1 << 32 {
+    // Lanes are about 7 times as fast as single steps, less their lead-in. They number cells in 32
+    // bits.
+    if at == lead_in and lane_size > lead_in / 6 and table.cell_count() <= 1 << 32 {
       row = match table.cells {
         :narrow(cells) =>
           walk_lanes(table, steps, lane_size, i32(row_count), cell => cells[cell], visit)
