@@ -30,7 +30,22 @@ pub type Chains {
   longest_first: List<Size>,        // All the moves, each before those that follow it in its chain.
 }
 
+// Whether the start lands no move, and every step into any other state is on that state's own pad.
+pub spec fn Automaton.is_well_formed(self) -> Bool {
+  @next.size > 0
+    and @last_pads.size == @next.size
+    and @chains.first.size == @next.size
+    and @chains.first[start] is none
+    and every next in @next {
+      every pad in 0..pad_count {
+        next[pad] < @next.size and (next[pad] == start or @last_pads[next[pad]] == pad)
+      }
+    }
+}
+
 pub fn Automaton.new(moves: [Move]) -> Automaton {
+  tested claim if succeeds { result.is_well_formed() }
+
   var longest_first: List<Size> = List.filled_by(moves.size, move => move)
   longest_first.sort_by_int(move => -moves[move].steps.size)
   var automaton = Automaton {

@@ -43,7 +43,9 @@ spec fn Table.follows(self, machine: Automaton) -> Bool {
 // The rows are ranked in the order that the automaton made its states. Only tests pass
 // `most_narrow`, to get wide cells from a small book.
 pub fn Table.new(machine: Automaton, most_narrow: Size = narrow_blocks) -> Table {
-  tested claim result.follows(machine) and result.states[result.start] == automaton.start
+  tested claim if machine.is_well_formed() {
+    result.follows(machine) and result.states[result.start] == automaton.start
+  }
 
   // Any pad may lead back to the start, so it has a whole block.
   var landing = [0; pad_count]
@@ -170,6 +172,21 @@ fn Table.block_after(self, row: RowNumber, pad: Pad) -> Block {
 pub fn Table.renumbered(self, visits: [u32]) -> Table {
   require visits.size == @states.size
 
+  // The table follows the same automaton as before, from the same state.
+  tested claim every machine: Automaton {
+    if @follows(machine) { result.follows(machine) }
+  }
+
+  tested claim result.states[result.start] == @states[@start]
+
+  // Every row is kept, on its own side of the divide.
+  claim result.states.size == @states.size and result.landing_blocks == @landing_blocks
+  tested claim every was in 0..@states.size {
+    any now in 0..@states.size {
+      result.states[now] == @states[was] and (now < @landing_rows()) == (was < @landing_rows())
+    }
+  }
+
   // A row keeps its pad and its side of the divide, so each pad's column is ranked by itself.
   columns = parallel.filled_by(pad_count, pad => @ranked_column(Pad(pad), visits))
   var new_blocks = List.filled(@states.size, Block(0))
@@ -195,6 +212,26 @@ pub fn Table.renumbered(self, visits: [u32]) -> Table {
 
 // Returns the blocks in the order that their rows for this pad should take.
 fn Table.ranked_column(self, pad: Pad, visits: [u32]) -> List<Block> {
+  require visits.size == @states.size
+
+  // Every block is listed, on its own side of the divide.
+  claim result.size == @states.size / pad_count and @landing_blocks <= result.size
+  claim every block in result { block < result.size }
+  claim every was in 0..result.size {
+    any now in 0..result.size {
+      result[now] == was and (now < @landing_blocks) == (was < @landing_blocks)
+    }
+  }
+
+  // The rows get busier toward the divide, from both sides.
+  claim every now in 1..@landing_blocks {
+    visits[row_in(result[now - 1], pad)] <= visits[row_in(result[now], pad)]
+  }
+
+  claim every now in @landing_blocks + 1..result.size {
+    visits[row_in(result[now - 1], pad)] >= visits[row_in(result[now], pad)]
+  }
+
   var blocks = List.filled_by(@states.size / pad_count, block => Block(block))
   blocks[..@landing_blocks].sort_by_int(block => visits[row_in(block, pad)])
   blocks[@landing_blocks..].sort_by_int(block => -Int(visits[row_in(block, pad)]))

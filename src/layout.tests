@@ -27,6 +27,12 @@ test "a rehearsal of anything changes no state and no landing" (
   sample = plain.sample(seed)
   machine = Automaton.new(sample.moves)
   table = rehearsed(Table.new(machine, if is_wide { 0 } else { narrow_blocks }), rehearsal)
+  for row, state in table.states {
+    for pad in 0..pad_count {
+      expect table.states[table.next(row, Pad(pad))] == machine.next[state][pad]
+    }
+  }
+
   var row = table.start, state = automaton.start, visits = List.filled(table.landing_rows(), 0)
   for pad in sample.steps {
     row = table.next(row, pad)

@@ -1,5 +1,4 @@
 // Lists landings as `spot` prints them: the first step, a dash, the last step and the move's name.
-import hint
 import ./automaton { Chains }
 import ./book { Move }
 import ./layout { RowNumber, Table }
@@ -128,7 +127,6 @@ pub simd fn Lister.list(self, edit landings: Landings, enough: Size) -> List<u8>
 data High { value: Int, digits: u64, size: Size where it <= 8 }
 
 fn High.of(step: Int) -> High {
-  hint.no_inline()
   (value, text) = (step - step % low_limit, "{step / low_limit}")
   if value == 0 or text.size > 8 { return High { value, digits: 0, size: 0 } }
   High { value, digits: text.bytes.load_le64_padded(), size: text.size }
@@ -149,7 +147,6 @@ inline fn High.write_span(self, first: Int, last: Int, edit out: [u8]) -> Size {
 }
 
 fn write_any_span(first: Int, last: Int, edit out: [u8]) -> Size {
-  hint.no_inline()
   text = "{first}-{last}"
   out[..text.size].copy_from(text)
   text.size

@@ -59,9 +59,30 @@ def check_long_dance(text):
     steps = text.replace("\n", "")
     assert run("judge book --top 20000 --rehearsal wild", stdin=steps).stdout == result.stdout
 
+    # A mistake after the opening is found by whichever core has that stretch of the file.
+    with open("spoiled", "w") as file:
+        file.write(text[: 81 * 300_000] + "x" + text[: 81 * 1000] + "y")
+    refused = subprocess.run([PROGRAM, "judge", "book", "spoiled"], capture_output=True, text=True)
+    assert (refused.returncode, refused.stdout) == (1, "") and "step 24000001 is 'x'" in refused.stderr
+
     # Python is too slow to count every move in a dance this long.
     for move, count in list(landed_counts(result.stdout).items())[::4000]:
         assert len(re.findall(f"(?={move})", steps)) == count
+
+
+def check_wide_table():
+    """A book this large has more rows than a 16-bit cell can reach."""
+    book = run("book --moves 100000", save="large").stdout
+    moves = {line.split(": ")[1] for line in book.splitlines()}
+    assert len({move[:end] for move in moves for end in range(len(move) + 1)}) > 6 * 2**16
+    steps = run("dance large --steps 100000 --style drill", save="drill").stdout.replace("\n", "")
+    counts = collections.Counter(
+        steps[at : at + length]
+        for length in {len(move) for move in moves}
+        for at in range(len(steps) - length + 1)
+        if steps[at : at + length] in moves
+    )
+    assert landed_counts(run("judge large drill --top 100000").stdout) == counts
 
 
 book = run("book --moves 20000", save="book").stdout
@@ -71,3 +92,4 @@ long_dance = run("dance book --steps 50000000", save="long").stdout
 for style in ["freestyle", "drill", "wild"]:
     check_every_landing(names, style)
 check_long_dance(long_dance)
+check_wide_table()
