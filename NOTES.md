@@ -20,6 +20,7 @@ None. SPEC.md leaves the mat, the moves, the dancers and the scoring to the buil
 - The scorecard lists the 10 moves that earned most, or `--top N`, with ties in the book's order. Its totals cover all the moves.
 - Steps in a `--rehearsal` file earn nothing, and no move carries over from them into the dance. A dance's own opening is scored in full.
 - The table is only timed on 10,000 steps or more. Renumbering is said to have helped or hurt only if it won or lost at least 10 of the 11 rounds.
+- The timing's cache lines are those of the transitions that the timed steps read. They describe the table's layout, so they change when it does.
 - A made-up book never repeats a name or a run of steps. The same options always give the same book or dance.
 - A book whose automaton needs more than 2^32 states is refused.
 - The exit code is 1 for a mistake in a book or a dance, and 2 for a wrong option or a file or stream that fails.

@@ -56,36 +56,52 @@ the first five million steps. That report goes to standard error, since it varie
 
     Timing of 5,000,000 steps, as the median of 11 rounds
     Table       ns a step  Cache lines for 90% of steps
-    As built         2.27                        18,822
-    Renumbered       2.31                        15,807
-    No clear difference: it took 1.7% more time, and won 8 of 11 rounds.
+    As built         1.67                        12,049
+    Renumbered       1.57                         6,183
+    Renumbering helped: it took 5.5% less time, and won 11 of 11 rounds.
 
-On one core of a Xeon with 2 MB of L2 cache, that `judge` takes about 0.4 s, half of which is the
-timing, and 22 MB however long the dance is. Renumbering changes little there: runs ranged from
-about 7% less time to 10% more. The rows along a move are already neighbors as built, and the walk
-hides much of the cost of a cache miss.
+`judge` and `spot` use every core, or as many as `STET_CORES` says. The timing is of one core's
+walk, while the others score the dance. These are medians on four shared cores of a Xeon, each with
+2 MB of L2 cache, and the memory is the same however long the dance is:
+
+| With 20,000 moves | Time | Memory |
+|-|-|-|
+| `judge` on 500 million steps, with its timing | 0.2 to 0.3 s | 16 MB |
+| `spot` on 100 million steps, which prints 723 MB to a file or a pipe | 0.2 s | 21 MB |
+
+Renumbering saves 5 to 15% there on a freestyle or wild dance. A dancer who drills all the moves
+evenly has no favorite rows, and the report usually finds no clear difference.
+
+Some books are slower. One of over about 390,000 states needs a table twice as wide, and one with a
+move of over about 6,000 steps is walked a step at a time. One whose moves use a single pad takes six
+times the rows that it needs.
 
 ## How it works
 
 - src/automaton.stet builds an Aho-Corasick automaton from the book.
-- src/layout.stet holds it as a table of 32-byte rows, each with six transitions and a visit count.
-  It walks sixteen stretches of a dance side by side, and sorts the rows by a rehearsal's counts.
-- A step only counts a visit. The counts become landings at the end, so a step that lands a thousand
-  moves costs no more than one that lands none.
+- src/layout.stet holds it as a table of 12-byte rows, each with six 16-bit transitions. The rows
+  that land a move are on one side of a divide, and a rehearsal moves the busiest toward it.
+- src/walk.stet walks 64 lanes of a dance side by side, and counts the steps that land a move. The
+  counts become landings at the end, so a step that lands a thousand moves costs no more than one
+  that lands one.
+- src/judging.stet gives each core stretches of the dance, and src/tally.stet joins them up.
+- src/spotting.stet has the cores make `spot`'s lines with src/listing.stet, and prints them in order.
 
 ## What's proved, and what's tested
 
 Proved, for every call that returns:
-- Renumbering keeps every transition, each state's visit count and the dancer's place, and puts the
-  busiest rows first.
-- In a table that matches the automaton, a single step goes to the state that the automaton gives.
-- Decoding a piece of a dance and walking it through the table never allocate. Reading that piece
-  and printing aren't covered.
+- The order that renumbering chooses leaves out no row, and keeps each on its own side of the divide.
+  Among the rows that one pad leads to, it puts the busiest nearest the divide. Rewriting the table
+  in that order is only tested.
+- Decoding a piece of a dance, and counting its visits to the table's rows, never allocate. Reading
+  that piece, setting up each stretch and making `spot`'s lines aren't covered.
 
 Only tested:
+- The table has the automaton's transitions, both as it's built and after renumbering.
 - The moves spotted and counted are those found by trying every move at every position. That's
-  compared on generated books and dances, and against a Python judge with 20,000 moves.
-- The side-by-side walk agrees with single steps, and pieces give the same result as the whole.
+  compared on generated books and dances, and against a Python judge with 20,000 and 100,000 moves.
+- The side-by-side walk agrees with single steps. Pieces give the same result as the whole, in
+  whatever order the cores finish them.
 - Matches and scores are the same from end to end after a like or an unlike rehearsal.
 - The scoring, the parsing, the made-up books and dancers, the timing report and the speed.
 
