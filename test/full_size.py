@@ -29,17 +29,29 @@ def landed_counts(scorecard):
     return {row[1]: int(row[3].replace(",", "")) for row in rows}
 
 
-def check_every_landing(names, style):
-    steps = run(f"dance book --steps 200000 --style {style} --seed 5", save=style).stdout.replace("\n", "")
+def names_in(book):
+    return {move: name for name, move in (line.split(": ") for line in book.splitlines())}
+
+
+def landings(names, steps):
+    """Tries every move at every position, and returns the last step and the move of each match."""
     lengths = sorted({len(move) for move in names}, reverse=True)
-    found = [
+    return [
         (end, steps[end - length : end])
         for end in range(len(steps) + 1)
         for length in lengths
         if length <= end and steps[end - length : end] in names
     ]
-    listing = "".join(f"{end - len(move) + 1}-{end} {names[move]}\n" for end, move in found)
-    assert run(f"spot book {style} --rehearsal long").stdout == listing
+
+
+def listing(names, found, before=0):
+    return "".join(f"{before + end - len(move) + 1}-{before + end} {names[move]}\n" for end, move in found)
+
+
+def check_every_landing(names, style):
+    steps = run(f"dance book --steps 200000 --style {style} --seed 5", save=style).stdout.replace("\n", "")
+    found = landings(names, steps)
+    assert run(f"spot book {style} --rehearsal long").stdout == listing(names, found)
 
     counts = collections.Counter(move for _, move in found)
     score = sum(count * worth(move) + 10 for move, count in counts.items())
@@ -70,26 +82,51 @@ def check_long_dance(text):
         assert len(re.findall(f"(?={move})", steps)) == count
 
 
+def check_repeated_routine(book, names, rounds, options=""):
+    """Checks every line and every count of a long dance, which repeats one routine.
+
+    Every round but the first lands the same moves, so Python only has to search two. The routine's
+    length is prime, so the pieces, the stretches and the lanes cut it at ever different places.
+    """
+    size = 100_003
+    text = run(f"dance {book} --steps {size} --style drill --seed 7").stdout
+    with open("routine", "w") as file:
+        file.write(text * rounds)
+    found = landings(names, text.replace("\n", "") * 2)
+    first = [(end, move) for end, move in found if end <= size]
+    later = [(end - size, move) for end, move in found if end > size]
+
+    with subprocess.Popen([PROGRAM, "spot", book, "routine", *options.split()], stdout=subprocess.PIPE) as spot:
+        for done in range(rounds):
+            lines = listing(names, later if done else first, done * size).encode()
+            assert spot.stdout.read(len(lines)) == lines, f"round {done + 1} is listed wrongly"
+        assert spot.stdout.read() == b""
+    assert spot.returncode == 0
+
+    counts = collections.Counter(move for _, move in first)
+    for _, move in later:
+        counts[move] += rounds - 1
+    assert landed_counts(run(f"judge {book} routine --top {len(names)} {options}").stdout) == counts
+
+
 def check_wide_table():
     """A book this large has more rows than a 16-bit cell can reach."""
-    book = run("book --moves 100000", save="large").stdout
-    moves = {line.split(": ")[1] for line in book.splitlines()}
-    assert len({move[:end] for move in moves for end in range(len(move) + 1)}) > 6 * 2**16
+    names = names_in(run("book --moves 100000", save="large").stdout)
+    assert len({move[:end] for move in names for end in range(len(move) + 1)}) > 6 * 2**16
     steps = run("dance large --steps 100000 --style drill", save="drill").stdout.replace("\n", "")
-    counts = collections.Counter(
-        steps[at : at + length]
-        for length in {len(move) for move in moves}
-        for at in range(len(steps) - length + 1)
-        if steps[at : at + length] in moves
-    )
+    counts = collections.Counter(move for _, move in landings(names, steps))
     assert landed_counts(run("judge large drill --top 100000").stdout) == counts
 
+    # These go on past the opening that `judge` holds in memory.
+    check_repeated_routine("large", names, 70)
+    check_repeated_routine("large", names, 70, "--rehearsal wild")
 
-book = run("book --moves 20000", save="book").stdout
-names = {move: name for name, move in (line.split(": ") for line in book.splitlines())}
+
+names = names_in(run("book --moves 20000", save="book").stdout)
 assert len(names) == 20000
 long_dance = run("dance book --steps 50000000", save="long").stdout
 for style in ["freestyle", "drill", "wild"]:
     check_every_landing(names, style)
 check_long_dance(long_dance)
+check_repeated_routine("book", names, 500, "--rehearsal wild")
 check_wide_table()
