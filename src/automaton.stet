@@ -2,8 +2,11 @@
 // steps that begins some move, and that's enough to tell which moves have just been landed.
 //
 // This module knows what the states mean, and never changes their numbers.
+part proofs/automaton
+
 import ./book { Move }
 import ./mat { Pad, pad_count }
+import ./matching { begins_move, none_longer, recent }
 
 pub type State = u32
 pub const start: State = 0
@@ -19,6 +22,9 @@ pub type Automaton {
   pub readonly last_pads: List<Pad>,  // The pad of every step into each state but the start.
   pub readonly longest_move: Size,
   pub readonly chains: Chains,
+  pub readonly moves: ProofOnly<List<Move>>,
+  pub readonly runs: ProofOnly<List<List<Pad>>>,  // The steps that each state stands for.
+  parents: ProofOnly<List<State>>,
 }
 
 // Moves are named by their positions in the book. Those that end at a state form a chain, from the
@@ -43,8 +49,28 @@ pub spec fn Automaton.is_well_formed(self) -> Bool {
     }
 }
 
+// Whether each state stands for its own run, and each step leads to the state for the recent steps.
+pub spec fn Automaton.tracks_recent_steps(self) -> Bool {
+  @runs.size == @next.size
+    and @runs.size > 0
+    and @runs[start].size == 0
+    and none_longer(@moves, @longest_move)
+    and (every a in 0..@runs.size {
+      every b in 0..@runs.size {
+        if @runs[a] == @runs[b] { a == b }
+      }
+    })
+    and every state in 0..@runs.size {
+      every pad in 0..pad_count {
+        @next[state][pad] < @runs.size
+          and @runs[@next[state][pad]] == recent(@moves, @runs[state] + [Pad(pad)])
+      }
+    }
+}
+
 pub fn Automaton.new(moves: [Move]) -> Automaton {
-  tested claim if succeeds { result.is_well_formed() }
+  claim if succeeds { result.is_well_formed() }
+  claim if succeeds { result.moves == moves and result.tracks_recent_steps() }
 
   var longest_first: List<Size> = List.filled_by(moves.size, move => move)
   longest_first.sort_by_int(move => -moves[move].steps.size)
@@ -53,6 +79,9 @@ pub fn Automaton.new(moves: [Move]) -> Automaton {
     last_pads: [0],
     longest_move: moves.map(move => move.steps.size).max() else 0,
     chains: Chains { first: [none], next: moves.map(_ => none), longest_first },
+    moves: proof_only(moves),
+    runs: proof_only([[]]),
+    parents: proof_only([start]),
   }
 
   // Moves may share any number of states, so a very large book's lists grow as they go.
@@ -61,15 +90,44 @@ pub fn Automaton.new(moves: [Move]) -> Automaton {
   automaton.chains.first.reserve(most_states)
 
   var ends = List<State>()
-  for move in moves { ends.push(automaton.add_path(move.steps)) }
+  for id, move in moves {
+    invariant is_trie(automaton.next, automaton.last_pads, automaton.runs, automaton.parents)
+    invariant all_begin_moves(moves, automaton.runs)
+    invariant automaton.chains.first.size == automaton.next.size
+    invariant every first in automaton.chains.first { first is none }
+    invariant ends.size == id and every earlier in 0..id {
+      ends[earlier] < automaton.runs.size and automaton.runs[ends[earlier]] == moves[earlier].steps
+    }
+
+    prove every size in 0..=move.steps.size { begins_move(moves, move.steps[..size]) } by {
+      prove move.steps[..size].is_prefix_of(moves[id].steps)
+    }
+
+    ends.push(automaton.add_path(move.steps))
+  }
+
+  spec trie = Trie {
+    moves,
+    next: automaton.next,
+    last_pads: automaton.last_pads,
+    runs: automaton.runs,
+    parents: automaton.parents,
+    ends,
+  }
+
+  prove trie.is_whole()
+  prove every move in 0..moves.size { ends[move] != start } by { has_end(trie, move) }
 
   // Going backward leaves moves with the same steps chained in the book's order.
   for move, end in reverse ends {
+    invariant automaton.chains.first[start] is none
+
     automaton.chains.next[move] = automaton.chains.first[end]
     automaton.chains.first[end] = move
   }
 
-  automaton.link_fallbacks()
+  automaton.link_fallbacks(proof_only(trie))
+  proof all_linked(automaton, trie)
   automaton
 }
 
@@ -78,13 +136,29 @@ pub fn Automaton.into_chains(take self) -> Chains { take @chains }
 // Adds steps to the trie, and returns the state that they end at. No edge of a trie leads to the
 // start, so until `link_fallbacks` has run, `start` marks an edge that's missing.
 fn Automaton.add_path(edit self, steps: [Pad]) -> State {
+  proved require is_trie(@next, @last_pads, @runs, @parents) and all_begin_moves(@moves, @runs)
+  proved require every size in 0..=steps.size { begins_move(@moves, steps[..size]) }
+  proved require @chains.first.size == @next.size and every first in @chains.first { first is none }
+  claim is_trie(@next, @last_pads, @runs, @parents) and all_begin_moves(@moves, @runs)
+  claim @chains.first.size == @next.size and every first in @chains.first { first is none }
+  claim (old @runs).is_prefix_of(@runs)
+  claim if succeeds { result < @runs.size and @runs[result] == steps }
+
   var state = start
-  for pad in steps {
+  for at, pad in steps {
+    invariant is_trie(@next, @last_pads, @runs, @parents) and all_begin_moves(@moves, @runs)
+    invariant @chains.first.size == @next.size and every first in @chains.first { first is none }
+    invariant (old @runs).is_prefix_of(@runs)
+    invariant state < @runs.size and @runs[state] == steps[..at]
+
+    prove steps[..at + 1] == @runs[state] + [pad]
     if @next[state][pad] == start {
       @next[state][pad] = State.of(@next.size) else fail TooManyStates {}
       @next.push([start; pad_count])
       @last_pads.push(pad)
       @chains.first.push(none)
+      @runs = proof_only(@runs + [steps[..at + 1]])
+      @parents = proof_only(@parents + [state])
     }
 
     state = @next[state][pad]
@@ -96,12 +170,49 @@ fn Automaton.add_path(edit self, steps: [Pad]) -> State {
 // Turns the trie into an automaton. A state's fallback is the state of its longest proper suffix,
 // which supplies its missing edges and the tail of its chain. Going breadth first means that a
 // fallback is always complete before it's used.
-fn Automaton.link_fallbacks(edit self) {
-  var level = @next[start].filter(child => child != start).map(child => (child, start))
-  var deeper = List<(State, State)>()
+fn Automaton.link_fallbacks(edit self, trie: ProofOnly<Trie>) {
+  proved require trie.is_whole() and @next == trie.next
+  proved require @chains.first.size == @next.size and @chains.first[start] is none
+  claim @chains.first.size == trie.next.size and @chains.first[start] is none
+  claim @next.size == trie.next.size and every state in 0..@next.size {
+    every pad in 0..pad_count { trie.leads(state, pad, @next[state][pad]) }
+  }
+
+  var level = first_level(@next[start], trie), deeper = List<(State, State)>()
+  spec size = trie.next.size
+  spec var depth = 1
+  spec var done = range_list(0, size).map(state => state == start)
+  prove every pad in 0..pad_count { trie.leads(start, pad, trie.next[start][pad]) } by {
+    start_is_linked(trie, Pad(pad))
+  }
+
+  prove every state in 1..size {
+    trie.parents[state] < state and trie.runs[state].size == trie.runs[trie.parents[state]].size + 1
+  } by {
+    has_parent(trie, state)
+  }
+
   while not level.is_empty() {
+    invariant depth > 0 and trie.is_linked(@next, done) and trie.is_level(level, level.size, depth)
+    invariant @chains.first.size == size and @chains.first[start] is none
+    invariant every other in 0..size { done[other] == (trie.runs[other].size < depth) }
+    invariant every other in 0..size {
+      if trie.runs[other].size == depth { is_listed(level, level.size, other) }
+    }
+
     var count: Size = 0
     for at, (state, fallback) in level {
+      invariant trie.is_linked(@next, done) and trie.is_level(deeper, count, depth + 1)
+      invariant @chains.first.size == size and @chains.first[start] is none
+      invariant every other in 0..size {
+        done[other] == (trie.runs[other].size < depth or is_listed(level, at, other))
+      }
+
+      invariant every child in 1..size {
+        is_listed(deeper, count, child) == is_listed(level, at, trie.parents[child])
+      }
+
+      prove done[fallback] and not done[state]
       if level.get(at + fetch_ahead) is some((later, its_fallback)) {
         @next.prefetch(later)
         @next.prefetch(its_fallback)
@@ -110,19 +221,110 @@ fn Automaton.link_fallbacks(edit self) {
       }
 
       @chains.extend(state, @chains.first[fallback])
-      if deeper.size < count + pad_count { deeper.grow_by(1024, (start, start)) }
-
-      // A missing child is stored too, and then overwritten, so that it needs no branch.
-      (children, detours) = (@next[state], @next[fallback])
-      for pad in 0..pad_count {
-        deeper[count] = (children[pad], detours[pad])
-        count += Int(children[pad] != start)
-        @next[state][pad] = children[pad] + detours[pad] * u32(children[pad] == start)
-      }
+      link_state(edit @next, state, fallback, edit deeper, edit count, trie, proof_only(done))
+      spec done = done.with_item_at(state, true)
     }
 
     deeper.truncate(count)
     swap(edit level, edit deeper)
+    spec depth += 1
+  }
+
+  // A state that was any deeper would have had an ancestor in the empty level.
+  prove every state in 0..size { done[state] } by {
+    if trie.runs[state].size >= depth { has_ancestor(trie, state, depth) }
+  }
+}
+
+// Returns the start's children, which all fall back to it.
+fn first_level(children: [State; pad_count], trie: ProofOnly<Trie>) -> List<(State, State)> {
+  proved require trie.is_whole() and children == trie.next[start]
+  claim trie.is_level(result, result.size, 1)
+  claim every state in 0..trie.runs.size {
+    if trie.runs[state].size == 1 { is_listed(result, result.size, state) }
+  }
+
+  var level = List<(State, State)>()
+  for pad in 0..pad_count {
+    invariant trie.is_level(level, level.size, 1)
+    invariant every at in 0..level.size { trie.last_pads[level[at].0] < pad }
+    invariant every earlier in 0..pad {
+      children[earlier] == start or is_listed(level, level.size, children[earlier])
+    }
+
+    proof start_is_linked(trie, Pad(pad))
+    proof has_edge(trie, start, Pad(pad))
+    if children[pad] != start { level.push((children[pad], start)) }
+  }
+
+  prove every state in 0..trie.runs.size {
+    if trie.runs[state].size == 1 { is_listed(level, level.size, state) }
+  } by {
+    has_parent(trie, state)
+    runs_differ(trie, trie.parents[state], start)
+    prove children[trie.last_pads[state]] == state
+  }
+
+  level
+}
+
+// Gives a state its missing edges, and adds its children and their fallbacks to the first `count`
+// entries of `deeper`.
+inline fn link_state(
+  edit next: [[State; pad_count]],
+  state: State,
+  fallback: State,
+  edit deeper: List<(State, State)>,
+  edit count: Size,
+  trie: ProofOnly<Trie>,
+  done: ProofOnly<List<Bool>>,
+) {
+  proved require trie.is_whole() and trie.falls_back(state, fallback)
+  proved require trie.is_linked(next, done) and done[fallback] and not done[state]
+  proved require trie.is_level(deeper, count, trie.runs[state].size + 1)
+  proved require every at in 0..count { trie.parents[deeper[at].0] != state }
+  claim trie.is_linked(next, done.with_item_at(state, true))
+  claim trie.is_level(deeper, count, trie.runs[state].size + 1)
+  claim every child in 1..next.size {
+    is_listed(deeper, count, child)
+      == (is_listed(old deeper, old count, child) or trie.parents[child] == state)
+  }
+
+  if deeper.size < count + pad_count { deeper.grow_by(1024, (start, start)) }
+
+  // A missing child is stored too, and then overwritten, so that it needs no branch.
+  (children, detours) = (next[state], next[fallback])
+  prove every child in 1..next.size {
+    if trie.parents[child] == state { children[trie.last_pads[child]] == child }
+  } by {
+    has_parent(trie, child)
+  }
+
+  for pad in 0..pad_count {
+    invariant count + pad_count - pad <= deeper.size
+    invariant every other in 0..next.size { other == state or next[other] == (old next)[other] }
+    invariant every earlier in 0..pad { trie.leads(state, earlier, next[state][earlier]) }
+    invariant trie.is_level(deeper, count, trie.runs[state].size + 1)
+    invariant every at in 0..count {
+      trie.parents[deeper[at].0] != state or trie.last_pads[deeper[at].0] < pad
+    }
+
+    invariant every child in 1..next.size {
+      is_listed(deeper, count, child)
+        == (is_listed(old deeper, old count, child)
+          or (trie.parents[child] == state and trie.last_pads[child] < pad))
+    }
+
+    proof takes_detour(trie, state, fallback, Pad(pad), detours[pad])
+    prove children[pad] == trie.next[state][pad]
+    spec (listed, was) = (deeper, count)
+    deeper[count] = (children[pad], detours[pad])
+    count += Int(children[pad] != start)
+    prove every child in 1..next.size {
+      is_listed(deeper, count, child) == (is_listed(listed, was, child) or child == children[pad])
+    }
+
+    next[state][pad] = children[pad] + detours[pad] * u32(children[pad] == start)
   }
 }
 

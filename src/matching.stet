@@ -28,6 +28,7 @@ pub spec fn begins_move(moves: [Move], run: [Pad]) -> Bool {
 // The longest run of the latest steps that begins some move.
 pub spec fn recent(moves: [Move], steps: [Pad]) -> [Pad] {
   decreases steps.size
+  claim result.size <= steps.size
 
   if steps.size == 0 or begins_move(moves, steps) { steps } else { recent(moves, steps[1..]) }
 }
