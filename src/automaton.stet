@@ -2,11 +2,13 @@
 // steps that begins some move, and that's enough to tell which moves have just been landed.
 //
 // This module knows what the states mean, and never changes their numbers.
-part proofs/automaton
+part proofs/automaton, proofs/chains
 
 import ./book { Move }
 import ./mat { Pad, pad_count }
-import ./matching { begins_move, none_longer, recent }
+import ./matching {
+  begins_move, is_first_landed, is_next_landed, lands, none_longer, precedes, recent,
+}
 
 pub type State = u32
 pub const start: State = 0
@@ -34,6 +36,30 @@ pub type Chains {
   pub readonly first: List<Size?>,  // by state
   pub readonly next: List<Size?>,   // by move
   longest_first: List<Size>,        // All the moves, each before those that follow it in its chain.
+  pub readonly moves: ProofOnly<List<Move>> = proof_only([]),
+  pub readonly runs: ProofOnly<List<List<Pad>>> = proof_only([]),  // by state
+}
+
+// Whether each state's chain holds exactly the moves that its run lands, in order.
+pub spec fn Chains.are_exact(self) -> Bool {
+  @first.size == @runs.size
+    and @next.size == @moves.size
+    and (every state in 0..@runs.size { is_first_landed(@moves, @runs[state], @first[state]) })
+    and (every move in 0..@moves.size { is_next_landed(@moves, move, @next[move]) })
+    and is_in_order(@moves, @longest_first)
+}
+
+spec fn is_in_order(moves: [Move], order: [Size]) -> Bool {
+  opaque
+
+  order.size == moves.size
+    and (every move in order { move < moves.size })
+    and (every move in 0..moves.size {
+      any at in 0..order.size { order[at] == move }
+    })
+    and every at in 0..order.size {
+      every earlier in 0..at { precedes(moves, order[earlier], order[at]) }
+    }
 }
 
 // Whether the start lands no move, and every step into any other state is on that state's own pad.
@@ -71,9 +97,11 @@ pub spec fn Automaton.tracks_recent_steps(self) -> Bool {
 pub fn Automaton.new(moves: [Move]) -> Automaton {
   claim if succeeds { result.is_well_formed() }
   claim if succeeds { result.moves == moves and result.tracks_recent_steps() }
+  claim if succeeds {
+    result.chains.moves == moves and result.chains.runs == result.runs and result.chains.are_exact()
+  }
 
-  var longest_first: List<Size> = List.filled_by(moves.size, move => move)
-  longest_first.sort_by_int(move => -moves[move].steps.size)
+  longest_first = sort_longest_first(moves)
   var automaton = Automaton {
     next: [[start; pad_count]],
     last_pads: [0],
@@ -116,19 +144,22 @@ pub fn Automaton.new(moves: [Move]) -> Automaton {
   }
 
   prove trie.is_whole()
-  prove every move in 0..moves.size { ends[move] != start } by { has_end(trie, move) }
-
-  // Going backward leaves moves with the same steps chained in the book's order.
-  for move, end in reverse ends {
-    invariant automaton.chains.first[start] is none
-
-    automaton.chains.next[move] = automaton.chains.first[end]
-    automaton.chains.first[end] = move
-  }
-
+  automaton.chains.add_moves(ends, proof_only(trie))
   automaton.link_fallbacks(proof_only(trie))
+  automaton.chains.moves = proof_only(moves)
+  automaton.chains.runs = proof_only(automaton.runs)
   proof all_linked(automaton, trie)
   automaton
+}
+
+fn sort_longest_first(moves: [Move]) -> List<Size> {
+  claim is_in_order(moves, result)
+
+  var order: List<Size> = List.filled_by(moves.size, move => move)
+  prove every move in 0..moves.size { order[move] == move and order.has(move) }
+  order.sort_by_int(move => -moves[move].steps.size)
+  prove every move in 0..moves.size { order.has(move) }
+  order
 }
 
 pub fn Automaton.into_chains(take self) -> Chains { take @chains }
@@ -172,8 +203,13 @@ fn Automaton.add_path(edit self, steps: [Pad]) -> State {
 // fallback is always complete before it's used.
 fn Automaton.link_fallbacks(edit self, trie: ProofOnly<Trie>) {
   proved require trie.is_whole() and @next == trie.next
-  proved require @chains.first.size == @next.size and @chains.first[start] is none
-  claim @chains.first.size == trie.next.size and @chains.first[start] is none
+  proved require trie.has_own_chains(@chains.first, @chains.next)
+  claim @chains.first.size == trie.runs.size and every state in 0..trie.runs.size {
+    is_first_landed(trie.moves, trie.runs[state], @chains.first[state])
+  }
+
+  claim @chains.next.size == trie.moves.size
+    and every move in 0..trie.moves.size { is_next_landed(trie.moves, move, @chains.next[move]) }
   claim @next.size == trie.next.size and every state in 0..@next.size {
     every pad in 0..pad_count { trie.leads(state, pad, @next[state][pad]) }
   }
@@ -192,9 +228,14 @@ fn Automaton.link_fallbacks(edit self, trie: ProofOnly<Trie>) {
     has_parent(trie, state)
   }
 
+  prove every move in 0..trie.moves.size { 0 < trie.ends[move] < size } by { has_end(trie, move) }
+  prove is_first_landed(trie.moves, trie.runs[start], @chains.first[start]) by {
+    start_lands_nothing(trie, @chains.first[start])
+  }
+
   while not level.is_empty() {
     invariant depth > 0 and trie.is_linked(@next, done) and trie.is_level(level, level.size, depth)
-    invariant @chains.first.size == size and @chains.first[start] is none
+    invariant trie.is_chained(@chains.first, @chains.next, done)
     invariant every other in 0..size { done[other] == (trie.runs[other].size < depth) }
     invariant every other in 0..size {
       if trie.runs[other].size == depth { is_listed(level, level.size, other) }
@@ -203,7 +244,7 @@ fn Automaton.link_fallbacks(edit self, trie: ProofOnly<Trie>) {
     var count: Size = 0
     for at, (state, fallback) in level {
       invariant trie.is_linked(@next, done) and trie.is_level(deeper, count, depth + 1)
-      invariant @chains.first.size == size and @chains.first[start] is none
+      invariant trie.is_chained(@chains.first, @chains.next, done)
       invariant every other in 0..size {
         done[other] == (trie.runs[other].size < depth or is_listed(level, at, other))
       }
@@ -220,7 +261,8 @@ fn Automaton.link_fallbacks(edit self, trie: ProofOnly<Trie>) {
         @chains.first.prefetch(its_fallback)
       }
 
-      @chains.extend(state, @chains.first[fallback])
+      proof fallback_lands_the_rest(trie, state, fallback, @chains.first[fallback])
+      @chains.extend(state, @chains.first[fallback], trie, proof_only(done))
       link_state(edit @next, state, fallback, edit deeper, edit count, trie, proof_only(done))
       spec done = done.with_item_at(state, true)
     }
@@ -328,14 +370,60 @@ inline fn link_state(
   }
 }
 
-fn Chains.extend(edit self, state: State, tail: Size?) {
+// Gives each state a chain of just the moves whose steps are its whole run.
+fn Chains.add_moves(edit self, ends: [State], trie: ProofOnly<Trie>) {
+  proved require trie.is_whole() and ends == trie.ends
+  proved require @next.size == ends.size and @first.size == trie.runs.size
+  proved require every first in @first { first is none }
+  claim trie.has_own_chains(@first, @next)
+
+  // Going backward leaves moves with the same steps chained in the book's order.
+  for move, end in reverse ends {
+    invariant every state in 0..@first.size { ends_first(ends, state, move, @first[state]) }
+    invariant every later in move..ends.size {
+      ends_first(ends, ends[later], later + 1, @next[later])
+    }
+
+    @next[move] = @first[end]
+    @first[end] = move
+  }
+}
+
+fn Chains.extend(
+  edit self,
+  state: State,
+  tail: Size?,
+  trie: ProofOnly<Trie>,
+  done: ProofOnly<List<Bool>>,
+) {
+  proved require trie.is_whole() and trie.is_chained(@first, @next, done)
+  proved require state < done.size and not done[state] and trie.is_tail(state, tail)
+  claim trie.is_chained(@first, @next, done.with_item_at(state, true))
+
+  proof first_is_landed(trie, state, @first[state], tail)
   some(first) = @first[state] else {
+    prove every move in 0..@next.size { trie.ends[move] != state }
     @first[state] = tail
     return
   }
 
   var last = first
-  while @next[last] is some(later) { last = later }
+  while @next[last] is some(later) {
+    invariant last < @next.size and trie.ends[last] == state
+
+    last = later
+  }
+
+  prove every move in 0..@next.size {
+    if trie.ends[move] == state {
+      is_next_landed(trie.moves, move, if move == last { tail } else { @next[move] })
+    }
+  } by {
+    prove ends_first(trie.ends, state, last + 1, @next[last])
+    next_is_landed(trie, move, @next[move], tail)
+    prove (@next[move] is none) == (move == last)
+  }
+
   @next[last] = tail
 }
 

@@ -19,6 +19,39 @@ pub spec fn times_landed(dance: [Pad], move: Move) -> Int {
   range_list(0, dance.size).count(at => lands(dance[..at + 1], move))
 }
 
+// Moves that end together are listed longest first, and then in the book's order.
+pub spec fn precedes(moves: [Move], a: Int, b: Int) -> Bool {
+  0 <= a < moves.size
+    and 0 <= b < moves.size
+    and (moves[a].steps.size > moves[b].steps.size
+      or (moves[a].steps.size == moves[b].steps.size and a < b))
+}
+
+// Whether `link` is the first move that the last of these steps lands, or none if it lands none.
+pub spec fn is_first_landed(moves: [Move], steps: [Pad], link: Size?) -> Bool {
+  opaque
+
+  (if link is some(first) { first < moves.size and lands(steps, moves[first]) })
+    and every id in 0..moves.size {
+      if lands(steps, moves[id]) { link is some(first) and not precedes(moves, id, first) }
+    }
+}
+
+// Whether `link` is the next move that's landed along with this one, or none if it's the last.
+pub spec fn is_next_landed(moves: [Move], move: Int, link: Size?) -> Bool {
+  opaque
+
+  0 <= move < moves.size
+    and (if link is some(next) {
+      precedes(moves, move, next) and lands(moves[move].steps, moves[next])
+    })
+    and every id in 0..moves.size {
+      if precedes(moves, move, id) and lands(moves[move].steps, moves[id]) {
+        link is some(next) and not precedes(moves, id, next)
+      }
+    }
+}
+
 pub spec fn begins_move(moves: [Move], run: [Pad]) -> Bool {
   opaque
 
@@ -35,6 +68,13 @@ pub spec fn recent(moves: [Move], steps: [Pad]) -> [Pad] {
 
 pub spec fn none_longer(moves: [Move], limit: Int) -> Bool {
   every id in 0..moves.size { moves[id].steps.size <= limit }
+}
+
+// A step that lands a move also lands just those shorter ones that are tucked in its end.
+pub proof fn lands_tucked(steps: [Pad], move: Move, shorter: Move) {
+  claim if lands(steps, move) and shorter.steps.size <= move.steps.size {
+    lands(steps, shorter) == lands(move.steps, shorter)
+  }
 }
 
 // The recent steps land just the moves that the whole dance does.

@@ -244,7 +244,8 @@ proof fn all_linked(machine: Automaton, trie: Trie) {
     machine.moves == trie.moves,
     machine.last_pads == trie.last_pads
   require machine.next.size == trie.next.size, none_longer(machine.moves, machine.longest_move)
-  require machine.chains.first.size == trie.next.size, machine.chains.first[start] is none
+  require machine.chains.first.size == trie.next.size,
+    is_first_landed(trie.moves, trie.runs[start], machine.chains.first[start])
   require every state in 0..trie.next.size {
     every pad in 0..pad_count { trie.leads(state, pad, machine.next[state][pad]) }
   }

@@ -1,0 +1,106 @@
+// Why each state's chain holds exactly the moves that end there.
+part of automaton
+
+// Whether `link` is the first move, from `from` on, whose steps are this state's whole run.
+spec fn ends_first(ends: [State], state: Int, from: Int, link: Size?) -> Bool {
+  (if link is some(first) { from <= first < ends.size and ends[first] == state })
+    and every move in 0..ends.size {
+      if move >= from and ends[move] == state { link is some(first) and first <= move }
+    }
+}
+
+spec fn Trie.has_own_chains(self, first: [Size?], next: [Size?]) -> Bool {
+  first.size == @runs.size
+    and next.size == @ends.size
+    and (every state in 0..first.size { ends_first(@ends, state, 0, first[state]) })
+    and every move in 0..next.size { ends_first(@ends, @ends[move], move + 1, next[move]) }
+}
+
+// The states that are done have their whole chains, and the others just their own moves.
+spec fn Trie.is_chained(self, first: [Size?], next: [Size?], done: [Bool]) -> Bool {
+  first.size == @runs.size
+    and next.size == @ends.size
+    and done.size == first.size
+    and (every state in 0..first.size {
+      if done[state] {
+        is_first_landed(@moves, @runs[state], first[state])
+      } else {
+        ends_first(@ends, state, 0, first[state])
+      }
+    })
+    and every move in 0..next.size {
+      @ends[move] < done.size
+        and if done[@ends[move]] {
+          is_next_landed(@moves, move, next[move])
+        } else {
+          ends_first(@ends, @ends[move], move + 1, next[move])
+        }
+    }
+}
+
+// Whether the state's run lands the move, and is longer than it.
+spec fn Trie.tucks(self, state: Int, move: Int) -> Bool {
+  0 <= state < @runs.size
+    and 0 <= move < @moves.size
+    and lands(@runs[state], @moves[move])
+    and @moves[move].steps.size < @runs[state].size
+}
+
+// Whether `tail` is the first of those moves.
+spec fn Trie.is_tail(self, state: Int, tail: Size?) -> Bool {
+  opaque
+
+  (if tail is some(first) { @tucks(state, first) }) and every move in 0..@moves.size {
+    if @tucks(state, move) { tail is some(first) and not precedes(@moves, move, first) }
+  }
+}
+
+proof fn start_lands_nothing(trie: Trie, own: Size?) {
+  require trie.is_whole(), ends_first(trie.ends, start, 0, own)
+  claim is_first_landed(trie.moves, trie.runs[start], own)
+
+  if own is some(move) { has_end(trie, move) }
+}
+
+proof fn fallback_lands_the_rest(trie: Trie, state: Int, fallback: Int, tail: Size?) {
+  require trie.falls_back(state, fallback), is_first_landed(trie.moves, trie.runs[fallback], tail)
+  claim trie.is_tail(state, tail)
+
+  prove trie.runs[fallback] == recent(trie.moves, trie.runs[state][1..])
+  prove every move in 0..trie.moves.size {
+    trie.tucks(state, move) == lands(trie.runs[fallback], trie.moves[move])
+  } by {
+    matching.recent_lands_the_same(trie.moves, trie.runs[state][1..], move)
+    prove trie.tucks(state, move) == lands(trie.runs[state][1..], trie.moves[move])
+  }
+}
+
+// A move that a run lands is either the whole of it, or tucked in it.
+proof fn is_own_or_tucked(trie: Trie, state: Int) {
+  require trie.is_whole(), 0 <= state < trie.runs.size
+  claim every move in 0..trie.moves.size {
+    lands(trie.runs[state], trie.moves[move])
+        == (trie.ends[move] == state or trie.tucks(state, move))
+      and (trie.ends[move] != state or trie.moves[move].steps.size == trie.runs[state].size)
+  } by {
+    has_end(trie, move)
+    runs_differ(trie, trie.ends[move], state)
+  }
+}
+
+proof fn first_is_landed(trie: Trie, state: Int, own: Size?, tail: Size?) {
+  require trie.is_whole(), 0 <= state < trie.runs.size
+  require ends_first(trie.ends, state, 0, own), trie.is_tail(state, tail)
+  claim is_first_landed(trie.moves, trie.runs[state], if own is none { tail } else { own })
+
+  is_own_or_tucked(trie, state)
+}
+
+proof fn next_is_landed(trie: Trie, move: Int, own: Size?, tail: Size?) {
+  require trie.is_whole(), 0 <= move < trie.moves.size
+  require ends_first(trie.ends, trie.ends[move], move + 1, own), trie.is_tail(trie.ends[move], tail)
+  claim is_next_landed(trie.moves, move, if own is none { tail } else { own })
+
+  has_end(trie, move)
+  is_own_or_tucked(trie, trie.ends[move])
+}
