@@ -431,20 +431,60 @@ fn Chains.extend(
 pub fn Chains.lands(self, state: State) -> Bool { @first[state] is not none }
 
 // Keeps only these states' chains, and from then on names each state by its position in the list.
-pub fn Chains.keep(edit self, states: [State]) { @first = states.map(state => @first[state]) }
+pub fn Chains.keep(edit self, states: [State]) {
+  claim @moves == old @moves
+  claim if (old self).are_exact() and every state in states { state < old @runs.size } {
+    @are_exact()
+      and @runs.size == states.size
+      and every at in 0..states.size { @runs[at] == (old @runs)[states[at]] }
+  }
+
+  @first = states.map(state => @first[state])
+  @runs = proof_only(states.map(state => if state < @runs.size { @runs[state] } else { [] }))
+}
 
 // Returns how often each move was landed, given how often each state was visited. It takes the same
 // time however many landings there were.
 pub fn Chains.count_landings(self, visits: [Int]) -> List<Int> {
   require visits.size == @first.size
+  proved require @are_exact()
+  claim result.size == @moves.size and every move in 0..@moves.size {
+    result[move] == matching.visits_that_land(@runs, visits, @moves[move])
+  }
 
   var landings = List.filled(@next.size, 0)
   for state, first in @first {
+    invariant every id in 0..landings.size { landings[id] == @credit(visits, id, 0, state) }
+
+    prove every id in 0..landings.size {
+      @reaches(state, id, 0) == (first is some(head) and head == id)
+    } by {
+      first_is_reached(self, state, id)
+    }
+
     if first is some(move) { landings[move] += visits[state] }
   }
 
-  for move in @longest_first {
+  for turn, move in @longest_first {
+    invariant every id in 0..landings.size {
+      landings[id] == @credit(visits, id, turn, visits.size)
+    }
+
+    prove every id in 0..landings.size {
+      @credit(visits, id, turn + 1, visits.size)
+        == @credit(visits, id, turn, visits.size)
+          + if @passes_to(turn, id) { @credit(visits, move, turn, visits.size) } else { 0 }
+    } by {
+      credit_is_passed_on(self, visits, id, turn, visits.size)
+    }
+
     if @next[move] is some(tucked) { landings[tucked] += landings[move] }
+  }
+
+  prove every id in 0..landings.size {
+    landings[id] == matching.visits_that_land(@runs, visits, @moves[id])
+  } by {
+    credit_is_complete(self, visits, id, visits.size)
   }
 
   landings

@@ -19,6 +19,12 @@ pub spec fn times_landed(dance: [Pad], move: Move) -> Int {
   range_list(0, dance.size).count(at => lands(dance[..at + 1], move))
 }
 
+// How many of the visits were to runs that land the move.
+pub spec fn visits_that_land(runs: [List<Pad>], visits: [Int], move: Move) -> Int {
+  range_list(0, min(runs.size, visits.size))
+    .sum(at => if lands(runs[at], move) { visits[at] } else { 0 })
+}
+
 // Moves that end together are listed longest first, and then in the book's order.
 pub spec fn precedes(moves: [Move], a: Int, b: Int) -> Bool {
   0 <= a < moves.size

@@ -104,3 +104,103 @@ proof fn next_is_landed(trie: Trie, move: Int, own: Size?, tail: Size?) {
   has_end(trie, move)
   is_own_or_tucked(trie, trie.ends[move])
 }
+
+// Whether a state's visits have been passed down its chain as far as this move, once the first
+// `turns` moves of `longest_first` have passed theirs on.
+spec fn Chains.reaches(self, state: Int, move: Int, turns: Int) -> Bool {
+  opaque
+
+  @holds(state, move) and every turn in max(turns, 0)..@longest_first.size {
+    not (@holds(state, @longest_first[turn]) and precedes(@moves, @longest_first[turn], move))
+  }
+}
+
+spec fn Chains.holds(self, state: Int, move: Int) -> Bool {
+  0 <= state < @runs.size and 0 <= move < @moves.size and lands(@runs[state], @moves[move])
+}
+
+spec fn Chains.passes_to(self, turn: Int, move: Int) -> Bool {
+  0 <= turn < @longest_first.size
+    and @longest_first[turn] < @next.size
+    and @next[@longest_first[turn]] is some(tucked)
+    and tucked == move
+}
+
+// The visits to the first `states` states that have reached the move by then.
+spec fn Chains.credit(self, visits: [Int], move: Int, turns: Int, states: Int) -> Int {
+  if not (0 < states <= visits.size) { return 0 }
+  @credit(visits, move, turns, states - 1)
+    + if @reaches(states - 1, move, turns) { visits[states - 1] } else { 0 }
+}
+
+proof fn first_is_reached(chains: Chains, state: Int, move: Int) {
+  require chains.are_exact(), 0 <= state < chains.runs.size, 0 <= move < chains.moves.size
+  claim chains.reaches(state, move, 0) == (chains.first[state] is some(first) and first == move)
+
+  prove is_first_landed(chains.moves, chains.runs[state], chains.first[state])
+
+  if chains.first[state] is some(head) {
+    prove any turn in 0..chains.longest_first.size { chains.longest_first[turn] == head }
+  }
+}
+
+proof fn next_is_reached(chains: Chains, state: Int, move: Int, turn: Int) {
+  require chains.are_exact(), 0 <= state < chains.runs.size, 0 <= move < chains.moves.size
+  require 0 <= turn < chains.longest_first.size
+  claim if chains.passes_to(turn, move)
+      and chains.reaches(state, chains.longest_first[turn], turn) {
+    chains.reaches(state, move, turn + 1) and not chains.reaches(state, move, turn)
+  } else {
+    chains.reaches(state, move, turn + 1) == chains.reaches(state, move, turn)
+  }
+
+  (moves, order, run) = (chains.moves, chains.longest_first, chains.runs[state])
+  giver = order[turn]
+  prove giver < moves.size
+    and every later in turn + 1..order.size { precedes(moves, giver, order[later]) }
+  prove is_next_landed(moves, giver, chains.next[giver])
+  prove every id in 0..moves.size {
+    if chains.holds(state, giver) and precedes(moves, giver, id) {
+      lands(run, moves[id]) == lands(moves[giver].steps, moves[id])
+    }
+  } by {
+    matching.lands_tucked(run, moves[giver], moves[id])
+  }
+
+  if chains.next[giver] is some(tucked) {
+    prove precedes(moves, giver, tucked)
+    prove any later in turn + 1..order.size { order[later] == tucked }
+  }
+}
+
+proof fn credit_is_passed_on(chains: Chains, visits: [Int], move: Int, turn: Int, states: Int) {
+  require chains.are_exact(), 0 <= states <= visits.size, visits.size == chains.runs.size
+  require 0 <= move < chains.moves.size, 0 <= turn < chains.longest_first.size
+  decreases states
+  claim chains.credit(visits, move, turn + 1, states)
+    == chains.credit(visits, move, turn, states)
+      + if chains.passes_to(turn, move) {
+        chains.credit(visits, chains.longest_first[turn], turn, states)
+      } else {
+        0
+      }
+
+  if states > 0 {
+    credit_is_passed_on(chains, visits, move, turn, states - 1)
+    next_is_reached(chains, states - 1, move, turn)
+  }
+}
+
+proof fn credit_is_complete(chains: Chains, visits: [Int], move: Int, states: Int) {
+  require 0 <= states <= visits.size, visits.size == chains.runs.size, 0 <= move < chains.moves.size
+  decreases states
+  claim chains.credit(visits, move, chains.longest_first.size, states)
+    == range_list(0, states)
+      .sum(at => if lands(chains.runs[at], chains.moves[move]) { visits[at] } else { 0 })
+
+  if states > 0 {
+    credit_is_complete(chains, visits, move, states - 1)
+    prove chains.reaches(states - 1, move, chains.longest_first.size)
+      == chains.holds(states - 1, move)
+  }
+}
