@@ -81,6 +81,7 @@ pub spec fn Automaton.tracks_recent_steps(self) -> Bool {
     and @runs.size > 0
     and @runs[start].size == 0
     and none_longer(@moves, @longest_move)
+    and (every state in 0..@runs.size { begins_move(@moves, @runs[state]) })
     and (every a in 0..@runs.size {
       every b in 0..@runs.size {
         if @runs[a] == @runs[b] { a == b }
@@ -94,12 +95,18 @@ pub spec fn Automaton.tracks_recent_steps(self) -> Bool {
     }
 }
 
+pub spec fn Automaton.is_exact(self) -> Bool {
+  opaque
+
+  @is_well_formed()
+    and @tracks_recent_steps()
+    and @chains.moves == @moves
+    and @chains.runs == @runs
+    and @chains.are_exact()
+}
+
 pub fn Automaton.new(moves: [Move]) -> Automaton {
-  claim if succeeds { result.is_well_formed() }
-  claim if succeeds { result.moves == moves and result.tracks_recent_steps() }
-  claim if succeeds {
-    result.chains.moves == moves and result.chains.runs == result.runs and result.chains.are_exact()
-  }
+  claim if succeeds { result.moves == moves and result.is_exact() }
 
   longest_first = sort_longest_first(moves)
   var automaton = Automaton {
