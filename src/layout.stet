@@ -11,6 +11,7 @@ part proofs/layout
 import parallel
 import ./automaton { Automaton, Chains, State }
 import ./mat { Pad, pad_count }
+import ./matching { lands, recent }
 
 pub type RowNumber = Size
 type Block = u32
@@ -342,6 +343,22 @@ pub spec fn Table.run(self, row: Int) -> [Pad] {
   } else {
     []
   }
+}
+
+pub spec fn Table.has_row(self, row: Int) -> Bool { 0 <= row < @meanings.size }
+
+pub spec fn Table.divide(self) -> Int { @landing_blocks * pad_count }
+
+// The row that these steps lead to, one at a time.
+pub spec fn Table.walked(self, from: Int, steps: [Pad]) -> Int {
+  pad = steps.last() else return from
+  @cells.row_after(@walked(from, steps[..steps.size - 1]), pad)
+}
+
+// How many of them lead to this row.
+pub spec fn Table.visits(self, from: Int, steps: [Pad], row: Int) -> Int {
+  if steps.size == 0 { return 0 }
+  @visits(from, steps[..steps.size - 1], row) + Int(@walked(from, steps) == row)
 }
 
 // Returns the chains of the rows that land a move, by their row numbers.

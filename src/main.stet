@@ -62,6 +62,10 @@ Perform is cli.Cli { book as "BOOK", style as "--style" }
 
 // Once there's a table, the automaton's own transitions aren't needed.
 fn build(moves: [Move]) -> (Table, Chains) {
+  claim if succeeds {
+    result.0.machine.moves == moves and result.1 == result.0.machine.chains
+  }
+
   machine = Automaton.new(moves)
   table = Table.new(machine)
   (table, machine.into_chains())
@@ -69,12 +73,16 @@ fn build(moves: [Move]) -> (Table, Chains) {
 
 // Returns the table renumbered for the steps in a file.
 fn rehearse(built: Table, path: Path) -> Table {
+  claim if succeeds { result.machine == built.machine }
+
   var dance = Dance.new(io.reader(path)), rehearsal = Rehearsal.new(built)
   while dance.next_piece() is some(piece) { rehearsal.feed(piece) }
   rehearsal.renumbered()
 }
 
 fn rehearse_on(built: Table, steps: Clip) -> Table {
+  claim result.machine == built.machine
+
   var rehearsal = Rehearsal.new(built)
   steps.replay(piece => rehearsal.feed(piece))
   rehearsal.renumbered()

@@ -120,3 +120,20 @@ pub proof fn recent_forgets(moves: [Move], earlier: [Pad], steps: [Pad]) {
     prove (earlier + steps)[1..] == earlier[1..] + steps
   }
 }
+
+pub proof fn one_more_step(dance: [Pad], move: Move) {
+  require dance.size > 0
+  claim times_landed(dance, move)
+    == times_landed(dance[..dance.size - 1], move) + Int(lands(dance, move))
+
+  earlier = dance[..dance.size - 1]
+  prove every at in 0..earlier.size { earlier[..at + 1] == dance[..at + 1] }
+  prove dance[..dance.size] == dance
+}
+
+pub proof fn one_more_visit(runs: [List<Pad>], visits: [Int], at: Int, move: Move) {
+  require 0 <= at < runs.size, visits.size == runs.size
+  claim visits_that_land(runs, visits, move)
+    == visits_that_land(runs, visits.with_item_at(at, visits[at] - 1), move)
+      + Int(lands(runs[at], move))
+}

@@ -206,3 +206,149 @@ proof fn moved_cells_are_right(table: Table, moving: Moving, cells: Cells, state
     prove states[moving.now(was)] == table.meanings[was]
   }
 }
+
+pub proof fn step_tracks(table: Table, row: Int, pad: Pad) {
+  require table.has_row(row)
+  claim table.has_row(table.cells.row_after(row, pad))
+  claim table.run(table.cells.row_after(row, pad))
+    == recent(table.machine.moves, table.run(row) + [pad])
+  claim recent(table.machine.moves, table.run(row)) == table.run(row)
+
+  machine = table.machine
+  prove machine.tracks_recent_steps()
+  prove table.meanings[row] < machine.runs.size and table.has_row(table.cells.row_after(row, pad))
+  prove table.meanings[table.cells.row_after(row, pad)] == machine.next[table.meanings[row]][pad]
+}
+
+// A walk ends at a row for the recent steps.
+pub proof fn walk_tracks(table: Table, from: Int, steps: [Pad]) {
+  require table.has_row(from)
+  decreases steps.size
+  claim table.has_row(table.walked(from, steps))
+  claim table.run(table.walked(from, steps)) == recent(table.machine.moves, table.run(from) + steps)
+
+  if steps.size == 0 {
+    step_tracks(table, from, 0)
+    prove table.run(from) + steps == table.run(from)
+  } else {
+    (earlier, pad) = (steps[..steps.size - 1], steps[steps.size - 1])
+    walk_tracks(table, from, earlier)
+    step_tracks(table, table.walked(from, earlier), pad)
+    matching.recent_is_enough(table.machine.moves, table.run(from) + earlier, pad)
+    prove table.run(from) + earlier + [pad] == table.run(from) + steps
+  }
+}
+
+// Two pieces lead where they would all at once, and make the same visits.
+pub proof fn pieces_join(table: Table, from: Int, first: [Pad], second: [Pad]) {
+  decreases second.size
+  claim table.walked(from, first + second) == table.walked(table.walked(from, first), second)
+  claim every row in 0..table.meanings.size {
+    table.visits(from, first + second, row)
+      == table.visits(from, first, row) + table.visits(table.walked(from, first), second, row)
+  }
+
+  if second.size == 0 {
+    prove first + second == first
+  } else {
+    pieces_join(table, from, first, second[..second.size - 1])
+    prove (first + second)[..first.size + second.size - 1] == first + second[..second.size - 1]
+    prove table.walked(from, first + second) == table.walked(table.walked(from, first), second)
+  }
+}
+
+// Two rows for the same run can't be told apart by the steps that follow.
+pub proof fn copies_walk_alike(table: Table, a: Int, b: Int, steps: [Pad]) {
+  require table.has_row(a), table.has_row(b), table.run(a) == table.run(b)
+  decreases steps.size
+  claim steps.size == 0 or table.walked(a, steps) == table.walked(b, steps)
+  claim every row in 0..table.meanings.size {
+    table.visits(a, steps, row) == table.visits(b, steps, row)
+  }
+
+  prove table.machine.tracks_recent_steps()
+  prove table.meanings[a] < table.machine.runs.size and table.meanings[b] < table.machine.runs.size
+  prove table.meanings[a] == table.meanings[b]
+
+  if steps.size > 0 {
+    copies_walk_alike(table, a, b, steps[..steps.size - 1])
+    prove table.cells.row_after(a, steps[0]) == table.cells.row_after(b, steps[0])
+    prove table.walked(a, steps) == table.walked(b, steps)
+  }
+}
+
+// After as many steps as the longest move has, it doesn't matter where a walk began.
+pub proof fn walk_forgets(table: Table, a: Int, b: Int, steps: [Pad]) {
+  require table.has_row(a), table.has_row(b), steps.size >= table.longest_move
+  claim table.has_row(table.walked(a, steps)) and table.has_row(table.walked(b, steps))
+  claim table.run(table.walked(a, steps)) == table.run(table.walked(b, steps))
+
+  prove table.machine.tracks_recent_steps()
+
+  walk_tracks(table, a, steps)
+  walk_tracks(table, b, steps)
+  matching.recent_forgets(table.machine.moves, table.run(a), steps)
+  matching.recent_forgets(table.machine.moves, table.run(b), steps)
+}
+
+// A dance's last step leads to a row that lands just the moves that the dance does, and that row is
+// before the divide just if there are any.
+pub proof fn walk_lands(table: Table, dance: [Pad]) {
+  require dance.size > 0
+
+  spec (moves, row) = (table.machine.moves, table.walked(table.start, dance))
+  claim table.has_row(row)
+  claim every id in 0..moves.size { lands(table.run(row), moves[id]) == lands(dance, moves[id]) }
+  claim (row < table.divide()) == matching.lands_any(moves, dance)
+
+  machine = table.machine
+  prove machine.tracks_recent_steps()
+    and machine.chains.are_exact()
+    and machine.chains.runs == machine.runs
+    and machine.chains.moves == moves
+  walk_tracks(table, table.start, dance)
+  walk_tracks(table, table.start, dance[..dance.size - 1])
+  prove table.run(table.start) + dance == dance
+  prove every id in 0..moves.size {
+    lands(table.run(row), moves[id]) == lands(dance, moves[id])
+  } by {
+    matching.recent_lands_the_same(moves, dance, id)
+  }
+
+  prove table.meanings[row] < machine.runs.size
+  prove (row < table.divide()) == lands_at(machine, table.meanings[row])
+  prove matching.is_first_landed(moves, table.run(row), machine.chains.first[table.meanings[row]])
+}
+
+// The visits to the rows that land a move add up to what trying it at every position finds.
+pub proof fn visits_are_landings(
+  table: Table,
+  dance: [Pad],
+  runs: [List<Pad>],
+  visits: [Int],
+  id: Int,
+) {
+  require 0 <= id < table.machine.moves.size, runs.size == table.divide(), visits.size == runs.size
+  require every row in 0..runs.size {
+    runs[row] == table.run(row) and visits[row] == table.visits(table.start, dance, row)
+  }
+
+  decreases dance.size
+  claim matching.visits_that_land(runs, visits, table.machine.moves[id])
+    == matching.times_landed(dance, table.machine.moves[id])
+
+  if dance.size == 0 {
+    prove every row in 0..visits.size { visits[row] == 0 }
+  } else {
+    (move, earlier, row) =
+      (table.machine.moves[id], dance[..dance.size - 1], table.walked(table.start, dance))
+    walk_lands(table, dance)
+    matching.one_more_step(dance, move)
+    if row < visits.size {
+      visits_are_landings(table, earlier, runs, visits.with_item_at(row, visits[row] - 1), id)
+      matching.one_more_visit(runs, visits, row, move)
+    } else {
+      visits_are_landings(table, earlier, runs, visits, id)
+    }
+  }
+}
