@@ -300,6 +300,12 @@ pub fn Table.cell_count(self) -> Size {
   }
 }
 
+pub fn Table.row_count(self) -> Size {
+  claim result == @meanings.size
+
+  @cell_count() / pad_count
+}
+
 // Returns the shift that takes a cell's number to that of its cache line of 64 bytes.
 pub fn Table.line_shift(self) -> Size {
   if @cells is :narrow(_) { 5 } else { 4 }

@@ -291,6 +291,22 @@ pub proof fn walk_forgets(table: Table, a: Int, b: Int, steps: [Pad]) {
   matching.recent_forgets(table.machine.moves, table.run(b), steps)
 }
 
+// So a walk that skips the earlier steps is at the very same row from the next step on.
+pub proof fn lead_in_is_enough(table: Table, from: Int, earlier: [Pad], steps: [Pad]) {
+  require table.has_row(from), steps.size > table.longest_move
+  claim table.walked(from, earlier + steps) == table.walked(table.start, steps)
+
+  (row, lead_in, rest) =
+    (table.walked(from, earlier), steps[..table.longest_move], steps[table.longest_move..])
+  prove lead_in + rest == steps
+  walk_tracks(table, from, earlier)
+  walk_forgets(table, row, table.start, lead_in)
+  copies_walk_alike(table, table.walked(row, lead_in), table.walked(table.start, lead_in), rest)
+  pieces_join(table, from, earlier, steps)
+  pieces_join(table, row, lead_in, rest)
+  pieces_join(table, table.start, lead_in, rest)
+}
+
 // A dance's last step leads to a row that lands just the moves that the dance does, and that row is
 // before the divide just if there are any.
 pub proof fn walk_lands(table: Table, dance: [Pad]) {
