@@ -81,6 +81,8 @@ fn Jobs.next_source(edit self) -> Source? {
 }
 
 fn count(table: Table, source: Source, opening: Clip, file: io.File?) -> Stretch {
+  claim if succeeds { result.is_exact(table) }
+
   var stretch = Stretch.new(table)
   match source {
     :opening => opening.replay(piece => stretch.feed(table, piece))

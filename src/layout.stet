@@ -361,7 +361,12 @@ pub spec fn Table.walked(self, from: Int, steps: [Pad]) -> Int {
   @cells.row_after(@walked(from, steps[..steps.size - 1]), pad)
 }
 
-// How many of them lead to this row.
+// Whether a walk can go on from this row as if it had taken the whole dance.
+pub spec fn Table.is_after(self, row: Int, dance: [Pad]) -> Bool {
+  @has_row(row) and @run(row) == @run(@walked(@start, dance))
+}
+
+// How many of the steps lead to this row.
 pub spec fn Table.visits(self, from: Int, steps: [Pad], row: Int) -> Int {
   if steps.size == 0 { return 0 }
   @visits(from, steps[..steps.size - 1], row) + Int(@walked(from, steps) == row)
@@ -390,6 +395,21 @@ pub fn Table.next(self, row: RowNumber, pad: Pad) -> RowNumber {
   claim result == @cells.row_after(row, pad)
 
   row_in(@block_after(row, pad), pad)
+}
+
+// Returns the row that a few steps lead to.
+pub fn Table.after(self, from: RowNumber, steps: [Pad]) -> RowNumber {
+  claim result == @walked(from, steps)
+
+  var row = from
+  for at, pad in steps {
+    invariant row == @walked(from, steps[..at])
+
+    prove steps[..at + 1][..at] == steps[..at]
+    row = @next(row, pad)
+  }
+
+  row
 }
 
 fn Table.block_after(self, row: RowNumber, pad: Pad) -> Block {

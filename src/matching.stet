@@ -19,6 +19,14 @@ pub spec fn times_landed(dance: [Pad], move: Move) -> Int {
   range_list(0, dance.size).count(at => lands(dance[..at + 1], move))
 }
 
+pub spec fn all_at_once(pieces: [List<Pad>]) -> [Pad] {
+  if pieces.size == 0 {
+    []
+  } else {
+    all_at_once(pieces[..pieces.size - 1]) + pieces[pieces.size - 1]
+  }
+}
+
 // How many of the visits were to runs that land the move.
 pub spec fn visits_that_land(runs: [List<Pad>], visits: [Int], move: Move) -> Int {
   range_list(0, min(runs.size, visits.size))

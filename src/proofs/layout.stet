@@ -277,6 +277,21 @@ pub proof fn copies_walk_alike(table: Table, a: Int, b: Int, steps: [Pad]) {
   }
 }
 
+pub proof fn walk_resumes(table: Table, dance: [Pad], from: Int, steps: [Pad]) {
+  require table.is_after(from, dance)
+  claim table.is_after(table.walked(from, steps), dance + steps)
+  claim steps.size == 0 or table.walked(from, steps) == table.walked(table.start, dance + steps)
+  claim every row in 0..table.meanings.size {
+    table.visits(table.start, dance + steps, row)
+      == table.visits(table.start, dance, row) + table.visits(from, steps, row)
+  }
+
+  walk_tracks(table, table.start, dance)
+  walk_tracks(table, from, steps)
+  pieces_join(table, table.start, dance, steps)
+  copies_walk_alike(table, from, table.walked(table.start, dance), steps)
+}
+
 // After as many steps as the longest move has, it doesn't matter where a walk began.
 pub proof fn walk_forgets(table: Table, a: Int, b: Int, steps: [Pad]) {
   require table.has_row(a), table.has_row(b), steps.size >= table.longest_move
