@@ -11,7 +11,7 @@ import ./mat { Pad }
 const batch_bytes = 1 << 20
 
 data Piece { steps: List<Pad>, from: RowNumber, steps_before: Int }
-data Pieces { dance: Dance, row: RowNumber }
+data Pieces { dance: Dance, row: RowNumber, danced: ProofOnly<List<Pad>> = proof_only([]) }
 
 // A piece's first lines, and its landings if they take more.
 data Listing { text: List<u8>, rest: Landings? }
@@ -38,10 +38,37 @@ pub fn spot(table: Table, lister: Lister, take dance: Dance, batch: Size = batch
 }
 
 fn Pieces.next(edit self, table: Table) -> Piece? {
+  // Each piece starts as if all the earlier ones had been walked.
+  claim if succeeds and table.is_after(old @row, old @danced) and result is some(piece) {
+    table.is_after(piece.from, old @danced)
+      and @danced == old @danced + piece.steps
+      and table.is_after(@row, @danced)
+  }
+
   steps_before = @dance.steps_read
   piece = Piece { steps: try @dance.next_piece(), from: @row, steps_before }
 
   // No steps but these can affect the state.
-  for pad in piece.steps.last_items(table.longest_move) { @row = table.next(@row, pad) }
+  @row = table.after(@row, piece.steps.last_items(table.longest_move))
+  proof if table.is_after(piece.from, @danced) {
+    last_steps_are_enough(table, @danced, piece.from, piece.steps)
+  }
+
+  @danced = proof_only(@danced + piece.steps)
   piece
+}
+
+proof fn last_steps_are_enough(table: Table, dance: [Pad], from: Int, steps: [Pad]) {
+  require table.is_after(from, dance)
+
+  spec skipped = max(steps.size - table.longest_move, 0)
+  claim table.is_after(table.walked(from, steps[skipped..]), dance + steps)
+
+  prove steps[..skipped] + steps[skipped..] == steps
+  layout.walk_resumes(table, dance, from, steps)
+  layout.pieces_join(table, from, steps[..skipped], steps[skipped..])
+  if skipped > 0 {
+    layout.walk_tracks(table, from, steps[..skipped])
+    layout.walk_forgets(table, from, table.walked(from, steps[..skipped]), steps[skipped..])
+  }
 }
