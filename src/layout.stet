@@ -372,13 +372,18 @@ pub spec fn Table.visits(self, from: Int, steps: [Pad], row: Int) -> Int {
   @visits(from, steps[..steps.size - 1], row) + Int(@walked(from, steps) == row)
 }
 
+// Whether each row before the divide has a chain of exactly the moves that it lands.
+pub spec fn Table.has_chains(self, chains: Chains) -> Bool {
+  chains.are_exact()
+    and chains.moves == @machine.moves
+    and chains.runs.size == @divide()
+    and every row in 0..@divide() { chains.runs[row] == @run(row) }
+}
+
 // Returns the chains of the rows that land a move, by their row numbers.
 pub fn Table.chains(self, take by_state: Chains) -> Chains {
   proved require by_state == @machine.chains
-  claim result.are_exact()
-    and result.moves == @machine.moves
-    and result.runs.size == @landing_rows()
-  claim every row in 0..@landing_rows() { result.runs[row] == @run(row) }
+  claim @has_chains(result)
 
   prove by_state.are_exact()
     and by_state.runs == @machine.runs

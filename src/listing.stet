@@ -1,9 +1,12 @@
 // Lists landings as `spot` prints them: the first step, a dash, the last step and the move's name.
+part proofs/listing
+
 import ./automaton { Chains }
 import ./book { Move }
 import ./layout { RowNumber, Table }
 import ./mat { Pad }
-import ./walk
+import ./matching { is_first_landed, is_next_landed, lands_any }
+import ./walk { Visit }
 
 // This much of a line's ending is kept in its label, and copied whole however little is used.
 const head_size = 32
@@ -28,8 +31,21 @@ data Label { head: [u8; head_size], size: Size, tail_at: Size, steps: Size, next
 
 pub type Lister { chains: Chains, labels: List<Label>, tails: List<u8> }
 
+// Whether it has the chain of each of the table's landing rows, and its labels follow those chains.
+pub spec fn Lister.suits(self, table: Table) -> Bool {
+  moves = table.machine.moves
+  table.has_chains(@chains) and @labels.size == moves.size and every move in 0..moves.size {
+    @labels[move].steps == moves[move].steps.size
+      and is_next_landed(moves, move, @labels[move].next_in_chain)
+  }
+}
+
 // The chains are those of a table's rows.
 pub fn Lister.new(moves: [Move], take chains: Chains) -> Lister {
+  claim every table: Table {
+    if table.has_chains(old chains) and table.machine.moves == moves { result.suits(table) }
+  }
+
   var tails = List<u8>(), ending = ""
   labels = List.filled_by(moves.size, move => {
     ending.clear()
@@ -58,6 +74,20 @@ pub type Landings { steps_before: Int, all: List<Landing>, listed: Size = 0 }
 
 pub fn Landings.are_listed(self) -> Bool { @listed == @all.size }
 
+// Whether these are just the steps that land a move, when a piece follows this much of a dance.
+pub spec fn Landings.are_exact(self, moves: [Move], dance: [Pad], steps: [Pad]) -> Bool {
+  (every landing in @all {
+    landing.at < steps.size
+      and is_first_landed(moves, dance + steps[..landing.at + 1], landing.move)
+  })
+    and (every place in 1..@all.size { @all[place - 1].at < @all[place].at })
+    and every at in 0..steps.size {
+      if lands_any(moves, dance + steps[..at + 1]) {
+        any landing in @all { landing.at == at }
+      }
+    }
+}
+
 pub simd fn Lister.find(
   self,
   table: Table,
@@ -65,19 +95,143 @@ pub simd fn Lister.find(
   steps: [Pad],
   steps_before: Int,
 ) -> Landings {
-  // The walk finds them out of order. With a bit for each, counting the earlier bits sorts them.
-  found = walk.find_landings(table, from, steps)
-  var marks = List.filled(steps.size.ceil_div(64), u64(0)), count = 0
-  for (at, _) in found { marks[at / 64] |= u64(1) << (at % 64) }
-  earlier = marks.map(word => replace(edit count, count + word.count_ones()))
-
-  var all = List.filled(found.size, Landing { at: 0, move: 0 })
-  for (at, row) in found {
-    place = earlier[at / 64] + (marks[at / 64] & ((u64(1) << (at % 64)) - 1)).count_ones()
-    all[place] = Landing { at, move: @chains.first[row] else panic("a landing row has no move") }
+  claim result.steps_before == steps_before and result.listed == 0
+  claim every dance: List<Pad> {
+    if @suits(table) and table.is_after(from, dance) {
+      result.are_exact(table.machine.moves, dance, steps)
+    }
   }
 
-  Landings { steps_before, all }
+  found = walk.find_landings(table, from, steps)
+  landings = Landings { steps_before, all: in_order(found, steps.size, @chains.first) }
+  prove every dance: List<Pad> {
+    if @suits(table) and table.is_after(from, dance) {
+      landings.are_exact(table.machine.moves, dance, steps)
+    }
+  } by {
+    prove every landing in landings.all {
+      landing.at < steps.size
+        and is_first_landed(table.machine.moves, dance + steps[..landing.at + 1], landing.move)
+    } by {
+      landings_are_exact(self, table, dance, from, steps, landing.at)
+    }
+
+    prove every at in 0..steps.size {
+      if lands_any(table.machine.moves, dance + steps[..at + 1]) {
+        any landing in landings.all { landing.at == at }
+      }
+    } by {
+      landings_are_exact(self, table, dance, from, steps, at)
+    }
+  }
+
+  landings
+}
+
+// The walk finds landings out of order. With a bit for each, counting the earlier bits sorts them.
+inline fn in_order(found: [Visit], size: Size, first_moves: [Size?]) -> List<Landing> {
+  proved require are_different_steps(found, size)
+  claim every landing in result {
+    any visit in found {
+      visit.0 == landing.at and visit.1 < first_moves.size and first_moves[visit.1] == landing.move
+    }
+  }
+
+  claim every visit in found {
+    any landing in result { landing.at == visit.0 }
+  }
+
+  claim every place in 1..result.size { result[place - 1].at < result[place].at }
+
+  marks = marks_for(found, size)
+  earlier = marks_before(marks)
+  prove every index in 0..found.size {
+    is_marked(marks, found[index].0) and rank(marks, found[index].0) < found.size
+  } by {
+    rank_grows(marks, found[index].0, size)
+  }
+
+  var all = List.filled(found.size, Landing { at: 0, move: 0 })
+  for index, (at, row) in found {
+    invariant every done in 0..index {
+      landing = all[rank(marks, found[done].0)]
+      landing.at == found[done].0
+        and found[done].1 < first_moves.size
+        and first_moves[found[done].1] == landing.move
+    }
+
+    place = earlier[at / 64] + (marks[at / 64] & ((u64(1) << (at % 64)) - 1)).count_ones()
+    prove place == rank(marks, at) by {
+      rank_in_word(marks, at / 64, at % 64)
+      low_bits_count(marks[at / 64], at % 64, 64)
+    }
+
+    prove every done in 0..index { rank(marks, found[done].0) != place } by {
+      rank_grows(marks, found[done].0, at)
+      rank_grows(marks, at, found[done].0)
+    }
+
+    all[place] = Landing { at, move: first_moves[row] else panic("a landing row has no move") }
+  }
+
+  prove every place in 0..all.size {
+    is_marked(marks, all[place].at) and rank(marks, all[place].at) == place and any visit in found {
+      visit.0 == all[place].at
+        and visit.1 < first_moves.size
+        and first_moves[visit.1] == all[place].move
+    }
+  } by {
+    prove is_found(found, found.size, mark_at(marks, place, size))
+  }
+
+  prove every place in 1..all.size { all[place - 1].at < all[place].at } by {
+    rank_grows(marks, all[place].at, all[place - 1].at)
+  }
+
+  all
+}
+
+inline fn marks_for(found: [Visit], size: Size) -> List<u64> {
+  proved require are_different_steps(found, size)
+  claim every at in 0..size { is_marked(result, at) == is_found(found, found.size, at) }
+  claim rank(result, size) == found.size
+
+  var marks = List.filled(size.ceil_div(64), u64(0))
+  proof no_marks(marks, size)
+  for index, (at, _) in found {
+    invariant every other in 0..size { is_marked(marks, other) == is_found(found, index, other) }
+    invariant rank(marks, size) == index
+
+    spec before = marks
+    marks[at / 64] |= u64(1) << (at % 64)
+    prove every other in 0..size {
+      is_marked(marks, other) == (is_marked(before, other) or other == at)
+    } by {
+      sets_bit(before[at / 64], at % 64, other % 64)
+    }
+
+    proof one_more_mark(before, marks, at, size)
+  }
+
+  marks
+}
+
+// Returns how many marks come before each word.
+inline fn marks_before(marks: [u64]) -> List<Int> {
+  claim result.size == marks.size
+    and every word in 0..marks.size { result[word] == rank(marks, 64 * word) }
+
+  var earlier = List.filled(marks.size, 0), count = 0
+  for word, bits in marks {
+    invariant count == rank(marks, 64 * word)
+      and every done in 0..word { earlier[done] == rank(marks, 64 * done) }
+
+    proof rank_in_word(marks, word, 64)
+    earlier[word] = count
+    count += bits.count_ones()
+  }
+
+  earlier
 }
 
 // Returns the next lines. It stops after the step that takes them to `enough` bytes, since a piece

@@ -105,6 +105,9 @@ fn judge(options: Judge) {
   by_row = table.chains(chains)
   (before, after) = (built.without_states(), table.without_states())
   (whole, timed) = (opening.clip(0, opening.size()), opening.clip(rehearsed, sample_size))
+
+  // The chains are those of the table that's walked, and not of the one that it's timed against.
+  prove after.has_chains(by_row) and after.machine.moves == moves
   Verdict { tally, timing } = judging.judge(before, after, whole, timed, dance, file)
   landings = by_row.count_landings(tally.visits)
   io.with_stdout(add => add(Scorecard.new(moves, landings, tally.steps).text(options.top)))

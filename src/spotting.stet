@@ -18,6 +18,8 @@ data Listing { text: List<u8>, rest: Landings? }
 
 // Only tests pass `batch`, to have a short dance take several.
 pub fn spot(table: Table, lister: Lister, take dance: Dance, batch: Size = batch_bytes) {
+  proved require lister.suits(table)
+
   _ = cores.fold_stream(
     Pieces { dance, row: table.start },
     (edit pieces) => pieces.next(table),
