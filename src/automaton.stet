@@ -107,6 +107,7 @@ pub spec fn Automaton.is_exact(self) -> Bool {
 
 pub fn Automaton.new(moves: [Move]) -> Automaton {
   claim if succeeds { result.moves == moves and result.is_exact() }
+  claim if moves.sum(move => move.steps.size) < 1 << 32 { succeeds }
 
   longest_first = sort_longest_first(moves)
   var automaton = Automaton {
@@ -128,6 +129,7 @@ pub fn Automaton.new(moves: [Move]) -> Automaton {
   for id, move in moves {
     invariant is_trie(automaton.next, automaton.last_pads, automaton.runs, automaton.parents)
     invariant all_begin_moves(moves, automaton.runs)
+    invariant automaton.next.size <= 1 + moves[..id].sum(earlier => earlier.steps.size)
     invariant automaton.chains.first.size == automaton.next.size
     invariant every first in automaton.chains.first { first is none }
     invariant ends.size == id and every earlier in 0..id {
@@ -180,13 +182,15 @@ fn Automaton.add_path(edit self, steps: [Pad]) -> State {
   claim is_trie(@next, @last_pads, @runs, @parents) and all_begin_moves(@moves, @runs)
   claim @chains.first.size == @next.size and every first in @chains.first { first is none }
   claim (old @runs).is_prefix_of(@runs)
+  claim @next.size <= old @next.size + steps.size
+  claim if old @next.size + steps.size <= 1 << 32 { succeeds }
   claim if succeeds { result < @runs.size and @runs[result] == steps }
 
   var state = start
   for at, pad in steps {
     invariant is_trie(@next, @last_pads, @runs, @parents) and all_begin_moves(@moves, @runs)
     invariant @chains.first.size == @next.size and every first in @chains.first { first is none }
-    invariant (old @runs).is_prefix_of(@runs)
+    invariant (old @runs).is_prefix_of(@runs) and @next.size <= old @next.size + at
     invariant state < @runs.size and @runs[state] == steps[..at]
 
     prove steps[..at + 1] == @runs[state] + [pad]

@@ -89,6 +89,13 @@ fn rehearse_on(built: Table, steps: Clip) -> Table {
 }
 
 fn judge(options: Judge) {
+  // The visits are read with the chains of the table that was walked, and not of its rival.
+  claim before Chains.count_landings(counted, visits) {
+    any judging.judge(table: walked) returned verdict {
+      walked.has_chains(counted) and visits == verdict.tally.visits
+    }
+  }
+
   moves = input.read_book(options.book.path())
   (built, chains) = build(moves)
   file = if options.dance is some(named) { io.open(named.path()) } else { io.open_stdin() }
@@ -105,9 +112,6 @@ fn judge(options: Judge) {
   by_row = table.chains(chains)
   (before, after) = (built.without_states(), table.without_states())
   (whole, timed) = (opening.clip(0, opening.size()), opening.clip(rehearsed, sample_size))
-
-  // The chains are those of the table that's walked, and not of the one that it's timed against.
-  prove after.has_chains(by_row) and after.machine.moves == moves
   Verdict { tally, timing } = judging.judge(before, after, whole, timed, dance, file)
   landings = by_row.count_landings(tally.visits)
   io.with_stdout(add => add(Scorecard.new(moves, landings, tally.steps).text(options.top)))
