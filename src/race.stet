@@ -61,6 +61,8 @@ fn fewest_lines(take lines: List<u32>, percent: Int) -> Size {
 
 // Both tables are copied to the same track, so that neither has a luckier place in memory.
 fn time(table: Table, steps: Clip, edit track: Table) -> Duration {
+  claim before walk.count_visits(walked, _, _, _) { walked.cells == table.cells }
+
   track.copy_from(table)
   var visits = List.filled(track.landing_rows(), u32(0)), row = track.start, elapsed = 0s
   steps.replay(piece => {

@@ -54,3 +54,32 @@ test "each table is raced on the same steps" {
   expect report(before, after, recording.clip(1, steps.size))
     == "The dance is too short to time the table."
 }
+
+test "each table is given its own walks' times, whichever went first" {
+  table = Table.new(Automaton.new(book.parse("A: q")))
+  var recording = Recording.new()
+  recording.extend(mat.decode("q".repeat(100_000)))
+
+  // The tables take turns to go first, and each walk has two pieces.
+  var now = MonotonicTime.distant_past()
+  for round in 0..round_count {
+    for piece in if round % 2 == 0 { [100, 300, 200, 300] } else { [200, 300, 100, 300] } {
+      Clock.monotonic.answer_next(now)
+      Clock.monotonic.answer_next(now + piece * 1us)
+      now += 1s
+    }
+  }
+
+  expect report(table, table, recording.clip(0, recording.size())) == """
+    Timing of 100,000 steps, as the median of 11 rounds
+    Table       ns a step  Cache lines for 90% of steps
+    As built         4.00                             1
+    Renumbered       5.00                             1
+    Renumbering hurt: it took 25.0% more time, and won 0 of 11 rounds.
+    """
+}
+
+test "renumbering only hurt if it lost 10 rounds, and a tie isn't a loss" {
+  expect verdict([40; 11], [50].repeat(10) + [40]).starts_with("Renumbering hurt")
+  expect verdict([40; 11], [50].repeat(9) + [40, 40]).starts_with("No clear difference")
+}
