@@ -127,17 +127,9 @@ pub fn Automaton.new(moves: [Move]) -> Automaton {
 
   var ends = List<State>()
   for id, move in moves {
-    invariant is_trie(automaton.next, automaton.last_pads, automaton.runs, automaton.parents)
-    invariant all_begin_moves(moves, automaton.runs)
     invariant automaton.next.size <= 1 + moves[..id].sum(earlier => earlier.steps.size)
-    invariant automaton.chains.first.size == automaton.next.size
-    invariant every first in automaton.chains.first { first is none }
     invariant ends.size == id and every earlier in 0..id {
       ends[earlier] < automaton.runs.size and automaton.runs[ends[earlier]] == moves[earlier].steps
-    }
-
-    prove every size in 0..=move.steps.size { begins_move(moves, move.steps[..size]) } by {
-      prove move.steps[..size].is_prefix_of(moves[id].steps)
     }
 
     ends.push(automaton.add_path(move.steps))
@@ -152,7 +144,6 @@ pub fn Automaton.new(moves: [Move]) -> Automaton {
     ends,
   }
 
-  prove trie.is_whole()
   automaton.chains.add_moves(ends, proof_only(trie))
   automaton.link_fallbacks(proof_only(trie))
   automaton.chains.moves = proof_only(moves)
@@ -165,9 +156,7 @@ fn sort_longest_first(moves: [Move]) -> List<Size> {
   claim is_in_order(moves, result)
 
   var order: List<Size> = List.filled_by(moves.size, move => move)
-  prove every move in 0..moves.size { order[move] == move and order.has(move) }
   order.sort_by_int(move => -moves[move].steps.size)
-  prove every move in 0..moves.size { order.has(move) }
   order
 }
 
@@ -189,11 +178,8 @@ fn Automaton.add_path(edit self, steps: [Pad]) -> State {
   var state = start
   for at, pad in steps {
     invariant is_trie(@next, @last_pads, @runs, @parents) and all_begin_moves(@moves, @runs)
-    invariant @chains.first.size == @next.size and every first in @chains.first { first is none }
-    invariant (old @runs).is_prefix_of(@runs) and @next.size <= old @next.size + at
     invariant state < @runs.size and @runs[state] == steps[..at]
 
-    prove steps[..at + 1] == @runs[state] + [pad]
     if @next[state][pad] == start {
       @next[state][pad] = State.of(@next.size) else fail TooManyStates {}
       @next.push([start; pad_count])
@@ -233,17 +219,6 @@ fn Automaton.link_fallbacks(edit self, trie: ProofOnly<Trie>) {
     start_is_linked(trie, Pad(pad))
   }
 
-  prove every state in 1..size {
-    trie.parents[state] < state and trie.runs[state].size == trie.runs[trie.parents[state]].size + 1
-  } by {
-    has_parent(trie, state)
-  }
-
-  prove every move in 0..trie.moves.size { 0 < trie.ends[move] < size } by { has_end(trie, move) }
-  prove is_first_landed(trie.moves, trie.runs[start], @chains.first[start]) by {
-    start_lands_nothing(trie, @chains.first[start])
-  }
-
   while not level.is_empty() {
     invariant depth > 0 and trie.is_linked(@next, done) and trie.is_level(level, level.size, depth)
     invariant trie.is_chained(@chains.first, @chains.next, done)
@@ -255,7 +230,6 @@ fn Automaton.link_fallbacks(edit self, trie: ProofOnly<Trie>) {
     var count: Size = 0
     for at, (state, fallback) in level {
       invariant trie.is_linked(@next, done) and trie.is_level(deeper, count, depth + 1)
-      invariant trie.is_chained(@chains.first, @chains.next, done)
       invariant every other in 0..size {
         done[other] == (trie.runs[other].size < depth or is_listed(level, at, other))
       }
@@ -264,6 +238,7 @@ fn Automaton.link_fallbacks(edit self, trie: ProofOnly<Trie>) {
         is_listed(deeper, count, child) == is_listed(level, at, trie.parents[child])
       }
 
+      // A fallback is shallower, so an earlier level has linked it.
       prove done[fallback] and not done[state]
       if level.get(at + fetch_ahead) is some((later, its_fallback)) {
         @next.prefetch(later)
@@ -305,17 +280,7 @@ fn first_level(children: [State; pad_count], trie: ProofOnly<Trie>) -> List<(Sta
       children[earlier] == start or is_listed(level, level.size, children[earlier])
     }
 
-    proof start_is_linked(trie, Pad(pad))
-    proof has_edge(trie, start, Pad(pad))
     if children[pad] != start { level.push((children[pad], start)) }
-  }
-
-  prove every state in 0..trie.runs.size {
-    if trie.runs[state].size == 1 { is_listed(level, level.size, state) }
-  } by {
-    has_parent(trie, state)
-    runs_differ(trie, trie.parents[state], start)
-    prove children[trie.last_pads[state]] == state
   }
 
   level
@@ -347,20 +312,9 @@ inline fn link_state(
 
   // A missing child is stored too, and then overwritten, so that it needs no branch.
   (children, detours) = (next[state], next[fallback])
-  prove every child in 1..next.size {
-    if trie.parents[child] == state { children[trie.last_pads[child]] == child }
-  } by {
-    has_parent(trie, child)
-  }
 
   for pad in 0..pad_count {
-    invariant count + pad_count - pad <= deeper.size
-    invariant every other in 0..next.size { other == state or next[other] == (old next)[other] }
     invariant every earlier in 0..pad { trie.leads(state, earlier, next[state][earlier]) }
-    invariant trie.is_level(deeper, count, trie.runs[state].size + 1)
-    invariant every at in 0..count {
-      trie.parents[deeper[at].0] != state or trie.last_pads[deeper[at].0] < pad
-    }
 
     invariant every child in 1..next.size {
       is_listed(deeper, count, child)
@@ -369,13 +323,8 @@ inline fn link_state(
     }
 
     proof takes_detour(trie, state, fallback, Pad(pad), detours[pad])
-    prove children[pad] == trie.next[state][pad]
-    spec (listed, was) = (deeper, count)
     deeper[count] = (children[pad], detours[pad])
     count += Int(children[pad] != start)
-    prove every child in 1..next.size {
-      is_listed(deeper, count, child) == (is_listed(listed, was, child) or child == children[pad])
-    }
 
     next[state][pad] = children[pad] + detours[pad] * u32(children[pad] == start)
   }
@@ -391,9 +340,6 @@ fn Chains.add_moves(edit self, ends: [State], trie: ProofOnly<Trie>) {
   // Going backward leaves moves with the same steps chained in the book's order.
   for move, end in reverse ends {
     invariant every state in 0..@first.size { ends_first(ends, state, move, @first[state]) }
-    invariant every later in move..ends.size {
-      ends_first(ends, ends[later], later + 1, @next[later])
-    }
 
     @next[move] = @first[end]
     @first[end] = move
@@ -413,7 +359,6 @@ fn Chains.extend(
 
   proof first_is_landed(trie, state, @first[state], tail)
   some(first) = @first[state] else {
-    prove every move in 0..@next.size { trie.ends[move] != state }
     @first[state] = tail
     return
   }
@@ -430,9 +375,7 @@ fn Chains.extend(
       is_next_landed(trie.moves, move, if move == last { tail } else { @next[move] })
     }
   } by {
-    prove ends_first(trie.ends, state, last + 1, @next[last])
     next_is_landed(trie, move, @next[move], tail)
-    prove (@next[move] is none) == (move == last)
   }
 
   @next[last] = tail
@@ -465,8 +408,6 @@ pub fn Chains.count_landings(self, visits: [Int]) -> List<Int> {
 
   var landings = List.filled(@next.size, 0)
   for state, first in @first {
-    invariant every id in 0..landings.size { landings[id] == @credit(visits, id, 0, state) }
-
     prove every id in 0..landings.size {
       @reaches(state, id, 0) == (first is some(head) and head == id)
     } by {

@@ -37,6 +37,8 @@ pub type Table {
   claim @states.size == 0 or @states == @meanings
   claim @cells.size() == @meanings.size * pad_count and @meanings.size % pad_count == 0
   claim @landing_blocks * pad_count <= @meanings.size
+  // However a table was made or renumbered, it has the start and the transitions of an exact
+  // automaton, and the rows that land a move are before its divide.
   claim @start < @meanings.size and @meanings[@start] == automaton.start
   claim @machine.is_exact() and @longest_move == @machine.longest_move
   claim @cells.follow(@meanings, @machine)
@@ -117,14 +119,8 @@ pub fn Table.new(machine: Automaton, most_narrow: Size = narrow_blocks) -> Table
   proved require machine.is_exact()
   claim result.machine == machine and result.states == result.meanings
 
-  prove machine.is_well_formed()
   (blocks, landing_blocks, block_count) = place_states(machine)
   states = states_by_row(machine, blocks, proof_only(landing_blocks), block_count)
-  prove every row in 0..states.size {
-    every pad in 0..pad_count {
-      states[row] < machine.next.size and machine.next[states[row]][pad] < blocks.size
-    }
-  }
 
   cells = Cells.of(states.size, block_count <= most_narrow, (row, pad) => {
     blocks[machine.next[states[row]][pad]]
@@ -182,23 +178,8 @@ fn place_states(machine: Automaton) -> (List<Block>, Size, Size) {
 
   landing_blocks = landing.max() else 0
   block_count = landing_blocks + (others.max() else 0)
-  spec ranks = blocks
-  prove every state in 0..ranks.size {
-    ranks[state]
-      < if lands_at(machine, state) { landing_blocks } else { block_count - landing_blocks }
-  }
 
   for state, edit block in blocks {
-    invariant every later in state..blocks.size { blocks[later] == ranks[later] }
-    invariant every done in 0..state {
-      blocks[done]
-        == if lands_at(machine, done) {
-          landing_blocks - 1 - ranks[done]
-        } else {
-          landing_blocks + ranks[done]
-        }
-    }
-
     block = ranked_block(landing_blocks, machine.chains.lands(State(state)), block)
   }
 
@@ -216,16 +197,6 @@ fn states_by_row(
 
   var states = List.filled(block_count * pad_count, automaton.start)
   for state, block in blocks {
-    invariant every done in 0..state { states[row_of(machine, blocks, done)] == done }
-    invariant every row in 0..states.size {
-      states[row] == automaton.start
-        or (states[row] < state and row == row_of(machine, blocks, states[row]))
-    }
-
-    prove every done in 0..state {
-      row_of(machine, blocks, done) != row_of(machine, blocks, state)
-    }
-
     states[row_in(block, machine.last_pads[state])] = State(state)
   }
 
@@ -385,11 +356,6 @@ pub fn Table.chains(self, take by_state: Chains) -> Chains {
   proved require by_state == @machine.chains
   claim @has_chains(result)
 
-  prove by_state.are_exact()
-    and by_state.runs == @machine.runs
-    and by_state.moves == @machine.moves
-    and @machine.runs.size == @machine.next.size
-  prove every row in 0..@states.size { @states[row] < @machine.next.size }
   by_state.keep(@states[..@landing_rows()])
   by_state
 }
@@ -407,12 +373,7 @@ pub fn Table.after(self, from: RowNumber, steps: [Pad]) -> RowNumber {
   claim result == @walked(from, steps)
 
   var row = from
-  for at, pad in steps {
-    invariant row == @walked(from, steps[..at])
-
-    prove steps[..at + 1][..at] == steps[..at]
-    row = @next(row, pad)
-  }
+  for pad in steps { row = @next(row, pad) }
 
   row
 }
@@ -450,9 +411,6 @@ pub fn Table.renumbered(self, visits: [u32]) -> Table {
   start = row_in(new_blocks[@start], Pad(@start % pad_count))
   spec moving = Moving { columns, new_blocks }
   proof rows_are_paired(moving, @landing_blocks)
-  prove every row in 0..@states.size {
-    every pad in 0..pad_count { 0 <= @cells.row_after(row, pad) < @states.size }
-  }
 
   cells = Cells.of(@states.size, @cells is :narrow(_), (row, pad) => {
     was = row_in(columns[row % pad_count][row / pad_count], Pad(row % pad_count))
@@ -464,11 +422,9 @@ pub fn Table.renumbered(self, visits: [u32]) -> Table {
       cells.row_after(row, pad) == moving.now(@cells.row_after(moving.was(row), pad))
     }
   } by {
-    prove @cells.row_after(moving.was(row), pad) % pad_count == pad
     prove moving.was(row) == columns[row % pad_count][row / pad_count] * pad_count + row % pad_count
   }
 
-  prove moving.rewrites(self, cells, states)
   proof moved_cells_are_right(self, moving, cells, states)
   prove start == moving.now(@start)
   Table {
@@ -496,10 +452,6 @@ fn Table.moved_rows(self, columns: [List<Block>]) -> (List<Block>, List<State>) 
   var new_blocks = List.filled(@states.size, Block(0))
   var states = List.filled(@states.size, automaton.start)
   for pad, column in columns {
-    invariant every done in 0..pad {
-      has_moved(columns[done], done, columns[done].size, @states, new_blocks, states)
-    }
-
     for now, was in column {
       invariant every done in 0..pad {
         has_moved(columns[done], done, columns[done].size, @states, new_blocks, states)

@@ -166,11 +166,6 @@ inline fn in_order(found: [Visit], size: Size, first_moves: [Size?]) -> List<Lan
       low_bits_count(marks[at / 64], at % 64, 64)
     }
 
-    prove every done in 0..index { rank(marks, found[done].0) != place } by {
-      rank_grows(marks, found[done].0, at)
-      rank_grows(marks, at, found[done].0)
-    }
-
     all[place] = Landing { at, move: first_moves[row] else panic("a landing row has no move") }
   }
 
@@ -184,10 +179,6 @@ inline fn in_order(found: [Visit], size: Size, first_moves: [Size?]) -> List<Lan
     prove is_found(found, found.size, mark_at(marks, place, size))
   }
 
-  prove every place in 1..all.size { all[place - 1].at < all[place].at } by {
-    rank_grows(marks, all[place].at, all[place - 1].at)
-  }
-
   all
 }
 
@@ -197,18 +188,12 @@ inline fn marks_for(found: [Visit], size: Size) -> List<u64> {
   claim rank(result, size) == found.size
 
   var marks = List.filled(size.ceil_div(64), u64(0))
-  proof no_marks(marks, size)
   for index, (at, _) in found {
     invariant every other in 0..size { is_marked(marks, other) == is_found(found, index, other) }
     invariant rank(marks, size) == index
 
     spec before = marks
     marks[at / 64] |= u64(1) << (at % 64)
-    prove every other in 0..size {
-      is_marked(marks, other) == (is_marked(before, other) or other == at)
-    } by {
-      sets_bit(before[at / 64], at % 64, other % 64)
-    }
 
     proof one_more_mark(before, marks, at, size)
   }

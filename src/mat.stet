@@ -125,9 +125,7 @@ pub simd fn decode_into(text: [u8], edit steps: [Pad]) -> Size {
     block = text[at..at + block_size]
     decode_block(block, edit steps[at - gaps..at - gaps + block_size])
     var others = masks.bitmask_x64(k => not is_step(block[k]))
-    prove every k in 0..block_size { has_bit(others, k) == (pad_for(text[at + k]) is none) } by {
-      tables_agree(text[at + k])
-    }
+    prove every k in 0..block_size { has_bit(others, k) == (pad_for(text[at + k]) is none) }
 
     spec var done = at
     if others.count_ones() > many_gaps and others == masks.bitmask_x64(k => block[k].is_space()) {
@@ -143,15 +141,8 @@ pub simd fn decode_into(text: [u8], edit steps: [Pad]) -> Size {
         has_bit(others, k) == (at + k >= done and pad_for(text[at + k]) is none)
       }
 
-      invariant every later in done..at + block_size {
-        steps[later - gaps] == likely_pad(text[later])
-      }
-
       gap = at + masks.first_set_bit(others)
       count = gap - gaps
-      prove every later in done..gap {
-        not has_bit(others, later - at) and pad_for(text[later]) is not none
-      }
 
       proof passes_steps(text, done, gap, steps, gaps)
       proof has_spelled_steps(text, gap, steps, count)
@@ -163,10 +154,6 @@ pub simd fn decode_into(text: [u8], edit steps: [Pad]) -> Size {
       others = masks.clear_first_set_bit(others)
     }
 
-    prove every later in done..at + block_size {
-      not has_bit(others, later - at) and pad_for(text[later]) is not none
-    }
-
     proof passes_steps(text, done, at + block_size, steps, gaps)
     at += block_size
   }
@@ -175,20 +162,14 @@ pub simd fn decode_into(text: [u8], edit steps: [Pad]) -> Size {
   for k, byte in text[at..] {
     invariant has_steps(text, at + k, steps, count)
 
-    proof tables_agree(byte)
-    proof has_spelled_steps(text, at + k, steps, count)
-    spec before = count
     if is_step(byte) {
       steps[count] = likely_pads[byte & 31]
       count += 1
     } else if not byte.is_space() {
       fail NotAPad { byte, steps_before: count }
     }
-
-    proof passes_byte(text, at + k, steps, before)
   }
 
-  proof has_spelled_steps(text, text.size, steps, count)
   count
 }
 
@@ -217,7 +198,6 @@ inline fn decode_sparse_block(
     k = masks.first_set_bit(left)
     steps[count] = likely_pads[block[k] & 31]
     proof passes_blanks(text, at, blanks, done, k, steps, count)
-    proof tables_agree(block[k])
     proof passes_byte(text, at + k, steps, count)
     spec done = k + 1
     count += 1

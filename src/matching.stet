@@ -84,13 +84,6 @@ pub spec fn none_longer(moves: [Move], limit: Int) -> Bool {
   every id in 0..moves.size { moves[id].steps.size <= limit }
 }
 
-// A step that lands a move also lands just those shorter ones that are tucked in its end.
-pub proof fn lands_tucked(steps: [Pad], move: Move, shorter: Move) {
-  claim if lands(steps, move) and shorter.steps.size <= move.steps.size {
-    lands(steps, shorter) == lands(move.steps, shorter)
-  }
-}
-
 // The recent steps land just the moves that the whole dance does.
 pub proof fn recent_lands_the_same(moves: [Move], steps: [Pad], id: Int) {
   require 0 <= id < moves.size
@@ -99,8 +92,6 @@ pub proof fn recent_lands_the_same(moves: [Move], steps: [Pad], id: Int) {
 
   if steps.size > 0 and not begins_move(moves, steps) {
     recent_lands_the_same(moves, steps[1..], id)
-    prove not steps.is_prefix_of(moves[id].steps)
-    prove lands(steps[1..], moves[id]) == lands(steps, moves[id])
   }
 }
 
@@ -109,11 +100,7 @@ pub proof fn recent_is_enough(moves: [Move], steps: [Pad], pad: Pad) {
   decreases steps.size
   claim recent(moves, recent(moves, steps) + [pad]) == recent(moves, steps + [pad])
 
-  if steps.size > 0 and not begins_move(moves, steps) {
-    recent_is_enough(moves, steps[1..], pad)
-    prove not begins_move(moves, steps + [pad])
-    prove (steps + [pad])[1..] == steps[1..] + [pad]
-  }
+  if steps.size > 0 and not begins_move(moves, steps) { recent_is_enough(moves, steps[1..], pad) }
 }
 
 // They depend on no more steps than the longest move has.
@@ -122,21 +109,13 @@ pub proof fn recent_forgets(moves: [Move], earlier: [Pad], steps: [Pad]) {
   decreases earlier.size
   claim recent(moves, earlier + steps) == recent(moves, steps)
 
-  if earlier.size > 0 {
-    recent_forgets(moves, earlier[1..], steps)
-    prove not begins_move(moves, earlier + steps)
-    prove (earlier + steps)[1..] == earlier[1..] + steps
-  }
+  if earlier.size > 0 { recent_forgets(moves, earlier[1..], steps) }
 }
 
 pub proof fn one_more_step(dance: [Pad], move: Move) {
   require dance.size > 0
   claim times_landed(dance, move)
     == times_landed(dance[..dance.size - 1], move) + Int(lands(dance, move))
-
-  earlier = dance[..dance.size - 1]
-  prove every at in 0..earlier.size { earlier[..at + 1] == dance[..at + 1] }
-  prove dance[..dance.size] == dance
 }
 
 pub proof fn one_more_visit(runs: [List<Pad>], visits: [Int], at: Int, move: Move) {

@@ -66,11 +66,9 @@ proof fn last_steps_are_enough(table: Table, dance: [Pad], from: Int, steps: [Pa
   spec skipped = max(steps.size - table.longest_move, 0)
   claim table.is_after(table.walked(from, steps[skipped..]), dance + steps)
 
-  prove steps[..skipped] + steps[skipped..] == steps
   layout.walk_resumes(table, dance, from, steps)
   layout.pieces_join(table, from, steps[..skipped], steps[skipped..])
   if skipped > 0 {
-    layout.walk_tracks(table, from, steps[..skipped])
     layout.walk_forgets(table, from, table.walked(from, steps[..skipped]), steps[skipped..])
   }
 }

@@ -93,9 +93,7 @@ pub proof fn counts_every_landing(table: Table, tally: Tally, stretches: [List<P
     }
   }
 
-  prove not tally.has(tally.joined) and not tally.has(Size(stretches.size))
   prove tally.parts == stretches
-  prove every number, _ in tally.early { tally.has(number) }
   prove tally.early.size == 0
   if table.chains(table.machine.chains) returns by_row {
     layout.visits_are_landings(table, dance, by_row.runs, tally.visits, id)
@@ -158,7 +156,6 @@ fn Tally.join_next(edit self, table: Table) {
       @visits[row] == (old @visits)[row] + table.visits(old @row, seam.first_steps[..at], row)
     }
 
-    prove seam.first_steps[..at + 1][..at] == seam.first_steps[..at]
     @row = table.next(@row, pad)
     prove @row == table.walked(old @row, seam.first_steps[..at + 1])
     if @row < @visits.size { @visits[@row] += 1 }
@@ -168,7 +165,6 @@ fn Tally.join_next(edit self, table: Table) {
   @steps += seam.size
   @joined += 1
   @parts = proof_only(@parts + [seam.steps])
-  prove @parts[..@parts.size - 1] == old @parts
   prove all_at_once(@parts) == all_at_once(old @parts) + seam.steps
   if seam.mistake is some(byte) { fail NotAPad { byte, steps_before: @steps } }
 }

@@ -162,7 +162,6 @@ inline fn each_visit(
     at += 1
   }
 
-  prove steps[..steps.size] == steps
   row
 }
 
@@ -202,6 +201,7 @@ inline fn walk_lanes(
 
   for lane in 0..lane_count { cells[lane] = start + (words[lane] & 0xff) }
 
+  // Each step after the first lead-in belongs to one turn of one lane.
   proof has_lane(lanes)
   for at in 0..table.longest_move + lane_size {
     invariant every lane in 0..lane_count { words[lane] == lanes.word(lane, at) }
@@ -296,7 +296,6 @@ inline fn visit_lanes(
     lane = masks.first_set_bit(left)
     at: Size = lane * lane_size + turn
     visit(at, rows[lane])
-    prove at == lanes.position(lane, turn)
     proof catches_up(lanes, lane, turn)
     proof one_more(route, seen, (at, RowNumber(rows[lane])))
     seen = proof_only(seen + [(at, RowNumber(rows[lane]))])
@@ -322,13 +321,10 @@ inline fn load_words(
   claim every lane in 0..lane_count { words[lane] == lanes.word(lane, turn) }
 
   for lane in 0..lane_count {
-    invariant every done in 0..lane { words[done] == lanes.word(done, turn) }
-
     prove every byte in 0..word_size {
       lanes.pad(lane, turn + byte) == steps[lane * lane_size + byte]
     }
 
     words[lane] = steps.load_le32(lane * lane_size)
-    prove words[lane] == lanes.word(lane, turn)
   }
 }

@@ -62,32 +62,12 @@ spec fn Trie.has_every_move(self) -> Bool {
     }
 }
 
-proof fn has_parent(trie: Trie, state: Int) {
-  require trie.is_whole(), 0 < state < trie.runs.size
-  claim trie.parents[state] < state
-  claim trie.next[trie.parents[state]][trie.last_pads[state]] == state
-  claim trie.runs[state] == trie.runs[trie.parents[state]] + [trie.last_pads[state]]
-}
-
-proof fn has_end(trie: Trie, move: Int) {
-  require trie.is_whole(), 0 <= move < trie.moves.size
-  claim 0 < trie.ends[move] < trie.runs.size
-    and trie.runs[trie.ends[move]] == trie.moves[move].steps
-}
-
 proof fn runs_differ(trie: Trie, a: Int, b: Int) {
   require trie.is_whole(), 0 <= a < trie.runs.size, 0 <= b < trie.runs.size
   decreases a
   claim if trie.runs[a] == trie.runs[b] { a == b }
 
-  if a > 0 { has_parent(trie, a) }
-  if b > 0 { has_parent(trie, b) }
   if a > 0 and b > 0 and trie.runs[a] == trie.runs[b] {
-    last = trie.runs[a].size - 1
-    prove trie.runs[trie.parents[a]] == trie.runs[a][..last]
-      and trie.last_pads[a] == trie.runs[a][last]
-    prove trie.runs[trie.parents[b]] == trie.runs[b][..last]
-      and trie.last_pads[b] == trie.runs[b][last]
     runs_differ(trie, trie.parents[a], trie.parents[b])
   }
 }
@@ -112,10 +92,7 @@ proof fn has_ancestor(trie: Trie, state: Int, depth: Int) {
   claim 0 <= trie.ancestor(state, depth) < trie.runs.size
   claim trie.runs[trie.ancestor(state, depth)] == trie.runs[state][..depth]
 
-  if trie.runs[state].size > depth {
-    has_parent(trie, state)
-    has_ancestor(trie, trie.parents[state], depth)
-  }
+  if trie.runs[state].size > depth { has_ancestor(trie, trie.parents[state], depth) }
 }
 
 // There's an edge just where a run goes on to begin a move.
@@ -133,20 +110,11 @@ proof fn has_edge(trie: Trie, state: Int, pad: Pad) {
 
   run = trie.runs[state] + [pad]
   edge = trie.next[state][pad]
-  prove edge < trie.runs.size
-    and (edge == start or (trie.parents[edge] == state and trie.last_pads[edge] == pad))
-  prove begins_move(trie.moves, trie.runs[edge])
-  if edge != start { has_parent(trie, edge) }
   prove every move in 0..trie.moves.size {
     if run.is_prefix_of(trie.moves[move].steps) { edge != start }
   } by {
-    has_end(trie, move)
     has_ancestor(trie, trie.ends[move], run.size)
     found = trie.ancestor(trie.ends[move], run.size)
-    prove trie.runs[found] == run
-    has_parent(trie, found)
-    prove trie.runs[trie.parents[found]] == run[..run.size - 1]
-      and trie.last_pads[found] == run[run.size - 1]
     runs_differ(trie, trie.parents[found], state)
   }
 }
@@ -184,8 +152,6 @@ proof fn start_is_linked(trie: Trie, pad: Pad) {
   }
 
   has_edge(trie, start, pad)
-  prove (trie.runs[start] + [pad])[1..] == trie.runs[start]
-  prove recent(trie.moves, trie.runs[start]) == trie.runs[start]
 }
 
 // Where the fallback goes is either where the state should go, or its child's fallback.
@@ -204,10 +170,6 @@ proof fn takes_detour(trie: Trie, state: Int, fallback: Int, pad: Pad, detour: I
 
   has_edge(trie, state, pad)
   matching.recent_is_enough(trie.moves, trie.runs[state][1..], pad)
-  prove (trie.runs[state] + [pad])[1..] == trie.runs[state][1..] + [pad]
-  prove trie.runs[fallback] == recent(trie.moves, trie.runs[state][1..])
-  prove 0 <= detour < trie.runs.size
-    and trie.runs[detour] == recent(trie.moves, trie.runs[state][1..] + [pad])
 }
 
 // The states that are done have all their transitions, and the others are as in the trie.

@@ -55,23 +55,14 @@ spec fn Trie.is_tail(self, state: Int, tail: Size?) -> Bool {
   }
 }
 
-proof fn start_lands_nothing(trie: Trie, own: Size?) {
-  require trie.is_whole(), ends_first(trie.ends, start, 0, own)
-  claim is_first_landed(trie.moves, trie.runs[start], own)
-
-  if own is some(move) { has_end(trie, move) }
-}
-
 proof fn fallback_lands_the_rest(trie: Trie, state: Int, fallback: Int, tail: Size?) {
   require trie.falls_back(state, fallback), is_first_landed(trie.moves, trie.runs[fallback], tail)
   claim trie.is_tail(state, tail)
 
-  prove trie.runs[fallback] == recent(trie.moves, trie.runs[state][1..])
   prove every move in 0..trie.moves.size {
     trie.tucks(state, move) == lands(trie.runs[fallback], trie.moves[move])
   } by {
     matching.recent_lands_the_same(trie.moves, trie.runs[state][1..], move)
-    prove trie.tucks(state, move) == lands(trie.runs[state][1..], trie.moves[move])
   }
 }
 
@@ -83,7 +74,6 @@ proof fn is_own_or_tucked(trie: Trie, state: Int) {
         == (trie.ends[move] == state or trie.tucks(state, move))
       and (trie.ends[move] != state or trie.moves[move].steps.size == trie.runs[state].size)
   } by {
-    has_end(trie, move)
     runs_differ(trie, trie.ends[move], state)
   }
 }
@@ -101,7 +91,6 @@ proof fn next_is_landed(trie: Trie, move: Int, own: Size?, tail: Size?) {
   require ends_first(trie.ends, trie.ends[move], move + 1, own), trie.is_tail(trie.ends[move], tail)
   claim is_next_landed(trie.moves, move, if own is none { tail } else { own })
 
-  has_end(trie, move)
   is_own_or_tucked(trie, trie.ends[move])
 }
 
@@ -138,10 +127,6 @@ proof fn first_is_reached(chains: Chains, state: Int, move: Int) {
   claim chains.reaches(state, move, 0) == (chains.first[state] is some(first) and first == move)
 
   prove is_first_landed(chains.moves, chains.runs[state], chains.first[state])
-
-  if chains.first[state] is some(head) {
-    prove any turn in 0..chains.longest_first.size { chains.longest_first[turn] == head }
-  }
 }
 
 proof fn next_is_reached(chains: Chains, state: Int, move: Int, turn: Int) {
@@ -154,23 +139,10 @@ proof fn next_is_reached(chains: Chains, state: Int, move: Int, turn: Int) {
     chains.reaches(state, move, turn + 1) == chains.reaches(state, move, turn)
   }
 
-  (moves, order, run) = (chains.moves, chains.longest_first, chains.runs[state])
-  giver = order[turn]
-  prove giver < moves.size
-    and every later in turn + 1..order.size { precedes(moves, giver, order[later]) }
+  (moves, giver) = (chains.moves, chains.longest_first[turn])
   prove is_next_landed(moves, giver, chains.next[giver])
-  prove every id in 0..moves.size {
-    if chains.holds(state, giver) and precedes(moves, giver, id) {
-      lands(run, moves[id]) == lands(moves[giver].steps, moves[id])
-    }
-  } by {
-    matching.lands_tucked(run, moves[giver], moves[id])
-  }
 
-  if chains.next[giver] is some(tucked) {
-    prove precedes(moves, giver, tucked)
-    prove any later in turn + 1..order.size { order[later] == tucked }
-  }
+  if chains.next[giver] is some(tucked) { prove precedes(moves, giver, tucked) }
 }
 
 proof fn credit_is_passed_on(chains: Chains, visits: [Int], move: Int, turn: Int, states: Int) {
@@ -198,9 +170,5 @@ proof fn credit_is_complete(chains: Chains, visits: [Int], move: Int, states: In
     == range_list(0, states)
       .sum(at => if lands(chains.runs[at], chains.moves[move]) { visits[at] } else { 0 })
 
-  if states > 0 {
-    credit_is_complete(chains, visits, move, states - 1)
-    prove chains.reaches(states - 1, move, chains.longest_first.size)
-      == chains.holds(states - 1, move)
-  }
+  if states > 0 { credit_is_complete(chains, visits, move, states - 1) }
 }

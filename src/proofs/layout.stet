@@ -61,18 +61,6 @@ proof fn new_cells_are_right(
   claim 0 <= landing_blocks < block_count and states[landing_blocks * pad_count] == automaton.start
   claim cells.follow(states, machine) and cells.treat_copies_alike(states)
   claim cells.divide_at(landing_blocks * pad_count, states, machine)
-
-  prove blocks[automaton.start] == landing_blocks
-  prove every pad in 0..pad_count { states[landing_blocks * pad_count + pad] == automaton.start }
-  prove every row in 0..states.size {
-    every pad in 0..pad_count {
-      0 <= cells.row_after(row, pad) < states.size
-        and states[cells.row_after(row, pad)] == machine.next[states[row]][pad]
-    }
-  } by {
-    next = machine.next[states[row]][pad]
-    prove next == automaton.start or cells.row_after(row, pad) == row_of(machine, blocks, next)
-  }
 }
 
 // Whether a column lists each block once, on its own side of the divide.
@@ -202,22 +190,15 @@ proof fn moved_cells_are_right(table: Table, moving: Moving, cells: Cells, state
       states[now] == table.meanings[was]
         and (now < table.landing_blocks * pad_count) == (was < table.landing_blocks * pad_count)
     }
-  } by {
-    prove states[moving.now(was)] == table.meanings[was]
   }
 }
 
-pub proof fn step_tracks(table: Table, row: Int, pad: Pad) {
+proof fn step_tracks(table: Table, row: Int, pad: Pad) {
   require table.has_row(row)
   claim table.has_row(table.cells.row_after(row, pad))
   claim table.run(table.cells.row_after(row, pad))
     == recent(table.machine.moves, table.run(row) + [pad])
   claim recent(table.machine.moves, table.run(row)) == table.run(row)
-
-  machine = table.machine
-  prove machine.tracks_recent_steps()
-  prove table.meanings[row] < machine.runs.size and table.has_row(table.cells.row_after(row, pad))
-  prove table.meanings[table.cells.row_after(row, pad)] == machine.next[table.meanings[row]][pad]
 }
 
 // A walk ends at a row for the recent steps.
@@ -227,15 +208,13 @@ pub proof fn walk_tracks(table: Table, from: Int, steps: [Pad]) {
   claim table.has_row(table.walked(from, steps))
   claim table.run(table.walked(from, steps)) == recent(table.machine.moves, table.run(from) + steps)
 
-  if steps.size == 0 {
-    step_tracks(table, from, 0)
-    prove table.run(from) + steps == table.run(from)
-  } else {
+  if steps.size > 0 {
     (earlier, pad) = (steps[..steps.size - 1], steps[steps.size - 1])
     walk_tracks(table, from, earlier)
+
+    // The last step goes by the earlier row's run, which is as good as all the earlier steps.
     step_tracks(table, table.walked(from, earlier), pad)
     matching.recent_is_enough(table.machine.moves, table.run(from) + earlier, pad)
-    prove table.run(from) + earlier + [pad] == table.run(from) + steps
   }
 }
 
@@ -248,13 +227,7 @@ pub proof fn pieces_join(table: Table, from: Int, first: [Pad], second: [Pad]) {
       == table.visits(from, first, row) + table.visits(table.walked(from, first), second, row)
   }
 
-  if second.size == 0 {
-    prove first + second == first
-  } else {
-    pieces_join(table, from, first, second[..second.size - 1])
-    prove (first + second)[..first.size + second.size - 1] == first + second[..second.size - 1]
-    prove table.walked(from, first + second) == table.walked(table.walked(from, first), second)
-  }
+  if second.size > 0 { pieces_join(table, from, first, second[..second.size - 1]) }
 }
 
 // Two rows for the same run can't be told apart by the steps that follow.
@@ -266,15 +239,7 @@ pub proof fn copies_walk_alike(table: Table, a: Int, b: Int, steps: [Pad]) {
     table.visits(a, steps, row) == table.visits(b, steps, row)
   }
 
-  prove table.machine.tracks_recent_steps()
-  prove table.meanings[a] < table.machine.runs.size and table.meanings[b] < table.machine.runs.size
-  prove table.meanings[a] == table.meanings[b]
-
-  if steps.size > 0 {
-    copies_walk_alike(table, a, b, steps[..steps.size - 1])
-    prove table.cells.row_after(a, steps[0]) == table.cells.row_after(b, steps[0])
-    prove table.walked(a, steps) == table.walked(b, steps)
-  }
+  if steps.size > 0 { copies_walk_alike(table, a, b, steps[..steps.size - 1]) }
 }
 
 pub proof fn walk_resumes(table: Table, dance: [Pad], from: Int, steps: [Pad]) {
@@ -285,11 +250,6 @@ pub proof fn walk_resumes(table: Table, dance: [Pad], from: Int, steps: [Pad]) {
     table.visits(table.start, dance + steps, row)
       == table.visits(table.start, dance, row) + table.visits(from, steps, row)
   }
-
-  walk_tracks(table, table.start, dance)
-  walk_tracks(table, from, steps)
-  pieces_join(table, table.start, dance, steps)
-  copies_walk_alike(table, from, table.walked(table.start, dance), steps)
 }
 
 // After as many steps as the longest move has, it doesn't matter where a walk began.
@@ -297,8 +257,6 @@ pub proof fn walk_forgets(table: Table, a: Int, b: Int, steps: [Pad]) {
   require table.has_row(a), table.has_row(b), steps.size >= table.longest_move
   claim table.has_row(table.walked(a, steps)) and table.has_row(table.walked(b, steps))
   claim table.run(table.walked(a, steps)) == table.run(table.walked(b, steps))
-
-  prove table.machine.tracks_recent_steps()
 
   walk_tracks(table, a, steps)
   walk_tracks(table, b, steps)
@@ -313,13 +271,8 @@ pub proof fn lead_in_is_enough(table: Table, from: Int, earlier: [Pad], steps: [
 
   (row, lead_in, rest) =
     (table.walked(from, earlier), steps[..table.longest_move], steps[table.longest_move..])
-  prove lead_in + rest == steps
-  walk_tracks(table, from, earlier)
   walk_forgets(table, row, table.start, lead_in)
-  copies_walk_alike(table, table.walked(row, lead_in), table.walked(table.start, lead_in), rest)
   pieces_join(table, from, earlier, steps)
-  pieces_join(table, row, lead_in, rest)
-  pieces_join(table, table.start, lead_in, rest)
 }
 
 // A dance's last step leads to a row that lands just the moves that the dance does, and that row is
@@ -332,23 +285,12 @@ pub proof fn walk_lands(table: Table, dance: [Pad]) {
   claim every id in 0..moves.size { lands(table.run(row), moves[id]) == lands(dance, moves[id]) }
   claim (row < table.divide()) == matching.lands_any(moves, dance)
 
-  machine = table.machine
-  prove machine.tracks_recent_steps()
-    and machine.chains.are_exact()
-    and machine.chains.runs == machine.runs
-    and machine.chains.moves == moves
   walk_tracks(table, table.start, dance)
-  walk_tracks(table, table.start, dance[..dance.size - 1])
-  prove table.run(table.start) + dance == dance
   prove every id in 0..moves.size {
     lands(table.run(row), moves[id]) == lands(dance, moves[id])
   } by {
     matching.recent_lands_the_same(moves, dance, id)
   }
-
-  prove table.meanings[row] < machine.runs.size
-  prove (row < table.divide()) == lands_at(machine, table.meanings[row])
-  prove matching.is_first_landed(moves, table.run(row), machine.chains.first[table.meanings[row]])
 }
 
 // The visits to the rows that land a move add up to what trying it at every position finds.
@@ -374,6 +316,8 @@ pub proof fn visits_are_landings(
     (move, earlier, row) =
       (table.machine.moves[id], dance[..dance.size - 1], table.walked(table.start, dance))
     walk_lands(table, dance)
+
+    // The last step adds a landing just if it adds a visit to a row that lands the move.
     matching.one_more_step(dance, move)
     if row < visits.size {
       visits_are_landings(table, earlier, runs, visits.with_item_at(row, visits[row] - 1), id)

@@ -40,17 +40,6 @@ proof fn rank_grows(marks: [u64], a: Int, b: Int) {
   if 0 <= a < b { rank_grows(marks, a, b - 1) }
 }
 
-proof fn no_marks(marks: [u64], end: Int) {
-  require every word in marks { word == 0 }
-  decreases max(end, 0)
-  claim rank(marks, end) == 0
-
-  if end > 0 {
-    no_marks(marks, end - 1)
-    prove not is_marked(marks, end - 1)
-  }
-}
-
 proof fn one_more_mark(before: [u64], marks: [u64], added: Int, end: Int) {
   require added >= 0, end >= 0, not is_marked(before, added)
   require every at in 0..end {
@@ -63,11 +52,6 @@ proof fn one_more_mark(before: [u64], marks: [u64], added: Int, end: Int) {
   if end > 0 { one_more_mark(before, marks, added, end - 1) }
 }
 
-proof fn sets_bit(word: u64, bit: Int, other: Int) {
-  require 0 <= bit < 64, 0 <= other < 64
-  claim has_bit(word | (u64(1) <<% bit), other) == (has_bit(word, other) or other == bit) by bits
-}
-
 proof fn low_bits_count(word: u64, bit: Int, count: Int) {
   require 0 <= bit < 64, 0 <= count <= 64
   decreases count
@@ -75,11 +59,7 @@ proof fn low_bits_count(word: u64, bit: Int, count: Int) {
   spec low = word & ((u64(1) <<% bit) -% 1)
   claim count_ones(low, count) == count_ones(word, min(bit, count))
 
-  if count > 0 {
-    low_bits_count(word, bit, count - 1)
-    prove (low >> (count - 1)) & 1
-      == if count <= bit { (word >> (count - 1)) & 1 } else { 0 } by bits
-  }
+  if count > 0 { low_bits_count(word, bit, count - 1) }
 }
 
 proof fn rank_in_word(marks: [u64], word: Int, bits: Int) {
@@ -87,10 +67,7 @@ proof fn rank_in_word(marks: [u64], word: Int, bits: Int) {
   decreases bits
   claim rank(marks, 64 * word + bits) == rank(marks, 64 * word) + count_ones(marks[word], bits)
 
-  if bits > 0 {
-    rank_in_word(marks, word, bits - 1)
-    prove is_marked(marks, 64 * word + bits - 1) == has_bit(marks[word], bits - 1)
-  }
+  if bits > 0 { rank_in_word(marks, word, bits - 1) }
 }
 
 proof fn landings_are_exact(
@@ -111,7 +88,4 @@ proof fn landings_are_exact(
 
   layout.walk_resumes(table, dance, from, steps[..at + 1])
   layout.walk_lands(table, dance + steps[..at + 1])
-  if row < table.divide() {
-    prove is_first_landed(moves, table.run(row), lister.chains.first[row])
-  }
 }

@@ -7,11 +7,6 @@ spec fn likely_pad(byte: u8) -> Pad {
   likely_pads[byte & 31]
 }
 
-proof fn tables_agree(byte: u8) {
-  claim is_step(byte) == (pad_for(byte) is not none) and likely_pad(byte) == likely_pads[byte & 31]
-  claim if pad_for(byte) is some(pad) { likely_pad(byte) == pad }
-}
-
 spec fn steps_in(text: [u8], end: Int) -> [Pad] {
   opaque
 
@@ -35,8 +30,6 @@ spec fn has_no_mistake(text: [u8], end: Int) -> Bool {
 proof fn has_spelled_steps(text: [u8], end: Int, steps: [Pad], count: Int) {
   require has_steps(text, end, steps, count)
   claim is_decoded(text, end, steps, count)
-
-  prove steps[..count] == steps_in(text, end)
 }
 
 proof fn passes_byte(text: [u8], at: Int, steps: [Pad], count: Int) {
@@ -48,11 +41,6 @@ proof fn passes_byte(text: [u8], at: Int, steps: [Pad], count: Int) {
   }
 
   claim has_steps(text, at + 1, steps, count + Int(pad_for(text[at]) is not none))
-
-  tables_agree(text[at])
-  prove text[..at + 1][..at] == text[..at]
-  prove steps_in(text, at + 1)
-    == if pad_for(text[at]) is some(pad) { steps_in(text, at) + [pad] } else { steps_in(text, at) }
 }
 
 proof fn passes_steps(text: [u8], from: Int, to: Int, steps: [Pad], gaps: Int) {
@@ -64,10 +52,7 @@ proof fn passes_steps(text: [u8], from: Int, to: Int, steps: [Pad], gaps: Int) {
   decreases to - from
   claim has_steps(text, to, steps, to - gaps)
 
-  if from < to {
-    passes_steps(text, from, to - 1, steps, gaps)
-    passes_byte(text, to - 1, steps, to - 1 - gaps)
-  }
+  if from < to { passes_steps(text, from, to - 1, steps, gaps) }
 }
 
 // Whether a block has no mistake, and `blanks` has a bit for each byte of it that isn't a step.
@@ -94,9 +79,5 @@ proof fn passes_blanks(
   claim has_steps(text, at + to, steps, count)
   claim count_ones(blanks, to) == count_ones(blanks, from) + to - from
 
-  if from < to {
-    passes_blanks(text, at, blanks, from, to - 1, steps, count)
-    prove has_bit(blanks, to - 1)
-    passes_byte(text, at + to - 1, steps, count)
-  }
+  if from < to { passes_blanks(text, at, blanks, from, to - 1, steps, count) }
 }

@@ -29,16 +29,8 @@ proof fn stretch_grows(table: Table, earlier: [Pad], steps: [Pad], kept: Int) {
       == own_visits(table, earlier, row) + table.visits(from, steps[kept..], row)
   }
 
-  prove earlier + steps[..kept] + steps[kept..] == earlier + steps
   layout.pieces_join(table, table.start, earlier, steps[..kept])
   layout.pieces_join(table, table.start, earlier + steps[..kept], steps[kept..])
-  prove lead_in(table, earlier + steps) == lead_in(table, earlier) + steps[..kept]
-  if kept == 0 {
-    prove earlier + steps[..kept] == earlier
-      and lead_in(table, earlier + steps) == lead_in(table, earlier)
-  } else {
-    prove lead_in(table, earlier) == earlier
-  }
 }
 
 proof fn seam_joins(table: Table, dance: [Pad], from: Int, seam: Seam) {
@@ -55,21 +47,17 @@ proof fn seam_joins(table: Table, dance: [Pad], from: Int, seam: Seam) {
   }
 
   (first, rest) = (seam.first_steps, seam.steps[seam.first_steps.size..])
-  prove first + rest == seam.steps
   layout.walk_resumes(table, dance, from, seam.steps)
   if rest.size > 0 {
     layout.pieces_join(table, from, first, rest)
     layout.pieces_join(table, table.start, first, rest)
     layout.walk_forgets(table, from, table.start, first)
-    layout.walk_forgets(table, from, table.start, seam.steps)
     layout.copies_walk_alike(
       table,
       table.walked(from, first),
       table.walked(table.start, first),
       rest,
     )
-  } else {
-    prove first == seam.steps
   }
 }
 

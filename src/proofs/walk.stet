@@ -45,16 +45,11 @@ proof fn one_more(route: Route, seen: [Visit], visit: Visit) {
   claim every at in 0..route.steps.size {
     has_visit(seen + [visit], at) == (has_visit(seen, at) or at == visit.0)
   }
-
-  prove (seen + [visit])[seen.size] == visit
-    and every index in 0..seen.size { (seen + [visit])[index] == seen[index] }
 }
 
 proof fn next_row(route: Route, at: Int) {
   require 0 <= at < route.steps.size
   claim route.row(at) == route.table.cells.row_after(route.row(at - 1), route.steps[at])
-
-  prove route.steps[..at + 1][..at] == route.steps[..at]
 }
 
 proof fn counts_by_position(route: Route, seen: [Visit], row: Int) {
@@ -65,17 +60,13 @@ proof fn counts_by_position(route: Route, seen: [Visit], row: Int) {
 
   if seen.last() is some(last) {
     earlier = seen[..seen.size - 1]
-    prove earlier + [last] == seen
     counts_by_position(route, earlier, row)
-    one_more(route, earlier, last)
     count_differs_at(
       range_list(0, route.steps.size),
       last.0,
       at => has_visit(seen, at) and route.row(at) == row,
       at => has_visit(earlier, at) and route.row(at) == row,
     )
-  } else {
-    prove every at in 0..route.steps.size { not has_visit(seen, at) }
   }
 }
 
@@ -85,11 +76,7 @@ proof fn visits_by_position(route: Route, count: Int, row: Int) {
   claim route.table.visits(route.from, route.steps[..count], row)
     == range_list(0, count).count(at => route.row(at) == row)
 
-  if count > 0 {
-    visits_by_position(route, count - 1, row)
-    prove route.steps[..count][..count - 1] == route.steps[..count - 1]
-    prove route.row(count - 1) == route.table.walked(route.from, route.steps[..count])
-  }
+  if count > 0 { visits_by_position(route, count - 1, row) }
 }
 
 proof fn counts_every_visit(route: Route, seen: [Visit], row: Int) {
@@ -98,7 +85,6 @@ proof fn counts_every_visit(route: Route, seen: [Visit], row: Int) {
 
   counts_by_position(route, seen, row)
   visits_by_position(route, route.steps.size, row)
-  prove route.steps[..route.steps.size] == route.steps
 }
 
 // Each lane takes a step at each turn. It visits `size` of them, after its lead-in.
@@ -206,9 +192,7 @@ proof fn catches_up(lanes: Lanes, lane: Int, turn: Int) {
     and lanes.turn_of(at) == turn
   claim lanes.row(lane, turn + 1) == lanes.route.row(at)
 
-  is_inside(lanes, lane, turn)
   (route, first) = (lanes.route, lanes.position(lane, 0))
-  prove route.steps[..at + 1] == route.steps[..first] + route.steps[first..at + 1]
   layout.lead_in_is_enough(
     route.table,
     route.from,
@@ -223,14 +207,6 @@ proof fn takes_step(lanes: Lanes, lane: Int, turn: Int) {
   spec (table, row, pad) = (lanes.route.table, lanes.row(lane, turn), lanes.pad(lane, turn))
   claim lanes.row(lane, turn + 1) == table.cells.block(row * pad_count + pad) * pad_count + pad
   claim 0 <= row * pad_count + pad < table.cells.size()
-
-  is_inside(lanes, lane, turn)
-  (steps, first) = (lanes.route.steps, lanes.position(lane, 0))
-  layout.walk_tracks(table, table.start, steps[first..first + turn])
-  prove table.has_row(row)
-  prove steps[first..first + turn + 1][..turn] == steps[first..first + turn]
-  prove pad == steps[first + turn]
-  prove lanes.row(lane, turn + 1) == table.cells.row_after(row, pad)
 }
 
 proof fn shifts_word(lanes: Lanes, lane: Int, turn: Int) {
