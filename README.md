@@ -86,23 +86,45 @@ times the rows that it needs.
   that lands one.
 - src/judging.stet gives each core stretches of the dance, and src/tally.stet joins them up.
 - src/spotting.stet has the cores make `spot`'s lines with src/listing.stet, and prints them in order.
+- src/matching.stet says what it means to land a move, for the claims. src/proofs/ has their lemmas.
 
 ## What's proved, and what's tested
 
-Proved, for every call that returns:
-- The order that renumbering chooses leaves out no row, and keeps each on its own side of the divide.
-  Among the rows that one pad leads to, it puts the busiest nearest the divide. Rewriting the table
-  in that order is only tested.
-- Decoding a piece of a dance, and counting its visits to the table's rows, never allocate. Reading
-  that piece, setting up each stretch and making `spot`'s lines aren't covered.
+These are proved for every book and dance, for the calls that return. Nothing is proved about panics,
+or that a call ends.
 
-Only tested:
-- The table has the automaton's transitions, both as it's built and after renumbering.
-- The moves spotted and counted are those found by trying every move at every position. That's
-  compared on generated books and dances, and against a Python judge with 20,000 and 100,000 moves.
-- The side-by-side walk agrees with single steps. Pieces give the same result as the whole, in
-  whatever order the cores finish them.
-- Matches and scores are the same from end to end after a like or an unlike rehearsal.
-- The scoring, the parsing, the made-up books and dancers, the timing report and the speed.
+- **The automaton.** Each state stands for the longest run of recent steps that begins a move. Its
+  chain holds exactly the moves that end there, longest first and then in the book's order. A book
+  with under 2^32 steps in all is never refused for its size.
+- **Every table,** whether it's narrow or wide, new, renumbered, copied or without its states, has the
+  automaton's start and transitions. A step leads to a row before the divide just if it lands a move.
+  So all that follows holds after any rehearsal.
+- **Renumbering** keeps every row, on its own side of the divide. Among the rows that one pad leads to,
+  the order that it chooses puts the busiest nearest the divide. That the table takes that order, and
+  not another valid one, is only tested.
+- **Decoding** a piece of text gives the steps that reading it a byte at a time would, wherever the
+  text is cut. It fails just if there's a mistake, and then gives the steps before the first one.
+- **The 64 lanes** count and find just the visits that single steps would, and end at the same row.
+- **`judge`'s counts.** Cut a dance into any stretches, feed those in any pieces, and add each once
+  under its own number, in any order. If no mistake is reported, each move's count is what trying it at
+  every position finds (`counts_every_landing` in src/tally.stet).
+- **`spot`'s landings.** If a piece starts where the earlier steps left off, so does the next. The
+  steps found in it are then just those that land a move, in order, each with the first move of its
+  chain.
+- **The timing** walks the cells of the table that it's asked to time.
+- **Allocation.** Decoding a piece, and counting its visits to the table's rows, never allocate.
+  Reading that piece, setting up each stretch and making `spot`'s lines aren't covered.
 
-An index or a sum that isn't proved to be in range is checked at run time.
+The proofs stop where the files, the cores and the printing begin. These are only tested:
+- Reading files and pipes, replaying the opening, and handing each stretch or piece to a core once,
+  with its number and its place in the dance. So is which mistake `judge` reports, and that it reports
+  none in a good dance.
+- Turning landings into `spot`'s lines, and counts into a scorecard.
+- Parsing a book, the made-up books and dancers, the timing's figures and verdict, and the speed.
+
+Both commands are compared from end to end with trying every move at every position, on generated
+books and dances, after like and unlike rehearsals. A Python judge also checks every line and every
+count for 20,000 moves on 50 million steps, and for 100,000 moves, which need wide cells, on 7 million.
+Those long dances repeat a routine of 100,003 steps.
+
+An index, a sum or a `require` that isn't proved to hold is checked at run time.
