@@ -112,6 +112,19 @@ test "the table is timed on steps that it wasn't rehearsed on" with scenarios {
   })
 }
 
+test "the timing compares the table as built with one renumbered for the rehearsal" with scenarios {
+  options = each("", " --rehearsal long")
+  with_tool(() => {
+    // As built, the two busy states are on different cache lines.
+    write_file("book", "A: eq\nB: qq\nC: ww")
+    write_file("long", ("q".repeat(500) + "w".repeat(500)).repeat(20))
+    report = run_command("judge book long{options}").stderr
+    lines = report.lines()
+    expect lines[3].starts_with("As built") and lines[3].ends_with(" 2")
+    expect lines[4].starts_with("Renumbered") and lines[4].ends_with(" 1")
+  })
+}
+
 test "a reader that goes away ends the tool with 141" with scenarios {
   with_tool(() => {
     process = start_command("spot book dance")
