@@ -16,6 +16,13 @@ echo qx | "$PROGRAM" judge book 2> error || code=$?
 [ "$code" = 1 ]
 grep -q "step 2 is 'x'" error
 
+# The rehearsal would use up the pipe, and leave no dance to score.
+code=0
+cat dance | "$PROGRAM" judge book --rehearsal /dev/stdin > shared 2> error || code=$?
+[ "$code" = 2 ]
+[ ! -s shared ]
+grep -q 'the rehearsal and the dance are the same pipe' error
+
 # This dancer won't take the last step until the first move has been spotted.
 mkfifo spotted
 { printf qq; timeout 20 cat spotted > first; printf q; } | "$PROGRAM" spot book | {
