@@ -10,6 +10,35 @@ pub const piece_size = 72 * 1024
 // The input could be read, but it has a mistake.
 pub data Invalid { source: Text, message: Text }
 
+// Two of a command's inputs are one pipe, so reading the first would leave nothing for the second.
+pub data SharedPipe { first: Role, second: Role }
+pub type Role = book | rehearsal | dance
+
+pub fn SharedPipe.message(self) -> Text {
+  "the {@first.name} and the {@second.name} are the same pipe, which can only be read once"
+}
+
+// With no path, the dance comes from standard input. A file or a terminal can be read twice.
+pub fn refuse_shared_pipe(book_path: Path, rehearsal_path: Path?, dance_path: Path?) {
+  var pipes = List<(Role, io.Stat)>()
+  for role in Role.all {
+    path: Path = match role {
+      :book => book_path
+      :rehearsal => rehearsal_path else continue
+      :dance => dance_path else "/dev/stdin"
+    }
+
+    // A missing file is reported when it's opened.
+    stat = io.stat(path) else continue
+    if stat.kind is not :pipe { continue }
+    for (first, pipe) in pipes {
+      if pipe.is_same_file(stat) { fail SharedPipe { first, second: role } }
+    }
+
+    pipes.push((role, stat))
+  }
+}
+
 pub fn read_book(path: Path) -> List<Move> {
   reader = io.reader(path)
   source = copy reader.name

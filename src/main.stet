@@ -96,6 +96,7 @@ fn judge(options: Judge) {
     }
   }
 
+  input.refuse_shared_pipe(options.book.path(), options.rehearsal?.path(), options.dance?.path())
   moves = input.read_book(options.book.path())
   (built, chains) = build(moves)
   file = if options.dance is some(named) { io.open(named.path()) } else { io.open_stdin() }
@@ -119,6 +120,7 @@ fn judge(options: Judge) {
 }
 
 fn spot(options: Spot) {
+  input.refuse_shared_pipe(options.book.path(), options.rehearsal?.path(), options.dance?.path())
   moves = input.read_book(options.book.path())
   (built, chains) = build(moves)
   dance = Dance.new(io.reader_or_stdin(options.dance?.path()))
@@ -167,6 +169,7 @@ fn main() -> u8 {
     return match e {
       input.Invalid(invalid) => report(1, "{invalid.source}: {invalid.message}")
       automaton.TooManyStates(_) => report(1, "the book needs more than 2^32 states")
+      input.SharedPipe(pipe) => report(2, pipe.message())
       io.Error(failure) => report(2, failure.unquoted())
     }
   }
