@@ -17,7 +17,19 @@ const busy_percent = 90
 data Runner { times: List<Duration>, busy_lines: Size }
 data Race { steps: Size, before: Runner, after: Runner }
 
+// Whether each of the runner's times was measured on this table.
+spec fn Runner.was_timed_on(self, table: Table) -> Bool {
+  every elapsed in @times {
+    any time(table: timed) returned measured { timed.cells == table.cells and measured == elapsed }
+  }
+}
+
 pub fn report(before: Table, after: Table, steps: Clip) -> Text {
+  // Neither table is reported with the other's times.
+  claim before Race.text(shown) {
+    shown.before.was_timed_on(before) and shown.after.was_timed_on(after)
+  }
+
   if steps.size < fewest_steps { return "The dance is too short to time the table." }
 
   var track = before.without_states()
@@ -66,6 +78,8 @@ fn time(table: Table, steps: Clip, edit track: Table) -> Duration {
   track.copy_from(table)
   var visits = List.filled(track.landing_rows(), u32(0)), row = track.start, elapsed = 0s
   steps.replay(piece => {
+    claim walk.count_visits(steps: piece) called
+
     started = Clock.monotonic()
     row = walk.count_visits(track, row, piece, edit visits)
     elapsed += Clock.monotonic() - started
