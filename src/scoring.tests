@@ -36,3 +36,16 @@ test "a score can be larger than an Int" {
     .text(0)
     .ends_with(" 27,670,116,110,564,327,441\n")
 }
+
+test "one very long move doesn't widen the other moves' lines" {
+  marathon = "q".repeat(1000)
+  moves = book.parse("Marathon: {marathon}\nTap: qq")
+  card = Scorecard.new(moves, [1, 999], 1000)
+  expect card.text(10) == card.text(0) + """
+
+    Move      Steps  Worth  Landed  Points
+    Tap       qq         2     999   1,998
+    Marathon  {marathon}  1,000       1   1,000
+
+    """
+}
