@@ -49,3 +49,20 @@ test "one very long move doesn't widen the other moves' lines" {
 
     """
 }
+
+// The sizes of each move's name and steps.
+test "a move's line is whole, and its size doesn't depend on the longest" (sizes: List<(u8, u8)>) {
+  moves = sizes.map(((name, steps)) => Move {
+    name: "n".repeat(1 + Int(name)),
+    steps: List.filled(1 + Int(steps), Pad(0)),
+  })
+
+  card = Scorecard.new(moves, moves.map(_ => 1), 1).text(moves.size)
+  lines = card.lines()
+  for rank, move in moves.sorted_by(move => -move.steps.size) {
+    line = lines[lines.size - moves.size + rank]
+    (steps, points) = (mat.spell(move.steps), "{move.steps.size}")
+    expect line.words().list().join(" ") == "{move.name} {steps} {points} 1 {points}"
+    expect line.size <= move.name.size + steps.size + 160
+  }
+}
