@@ -18,6 +18,7 @@ None. SPEC.md leaves the mat, the moves, the dancers and the scoring to the buil
 - Pads are lower-case letters. Any other character in a dance, apart from white space, is a mistake: `judge` scores nothing, and `spot` stops after listing what was landed before it.
 - `spot` lists landings by their last step, then longest first, then in the book's order. It prints them as the steps arrive, and only renumbers if it's given `--rehearsal`.
 - The scorecard lists the 10 moves that earned most, or `--top N`, with ties in the book's order. Its totals cover all the moves.
+- A name or a run of steps that's over 60 columns wide is printed whole on the scorecard, and pushes the rest of its own line to the right. It doesn't widen its column.
 - Steps in a `--rehearsal` file earn nothing, and no move carries over from them into the dance. A dance's own opening is scored in full.
 - No two of the book, the rehearsal and the dance may be the same pipe, under any names. That's refused with exit code 2 before anything is read. They may share a file or a terminal.
 - The table is only timed on 10,000 steps or more. Renumbering is said to have helped or hurt only if it won or lost at least 10 of the 11 rounds.

@@ -6,6 +6,9 @@ import ./mat { Pad }
 // The bonus for each different move that was landed.
 const variety_points = 10
 
+// No column is wider than this, or one very long move would lengthen every other move's line.
+const widest_column = 60
+
 // A move is worth a point for each step, and a point for each row and column that the feet cross.
 pub fn worth(steps: [Pad]) -> Int {
   claim steps.size <= result <= 4 * steps.size
@@ -51,7 +54,29 @@ pub fn Scorecard.text(self, top: Size) -> Text {
     rows.push([entry.move.name, mat.spell(steps)] + numbers)
   }
 
-  @totals() + "\n" + unicode.format_table(rows, [:left, :left, :right, :right, :right])
+  @totals() + "\n" + lined_up(rows, [:left, :left, :right, :right, :right])
+}
+
+// Like `unicode.format_table`, but a cell that's too wide for a column just runs on in its own row.
+fn lined_up(rows: [List<Text>], alignments: [unicode.Align]) -> Text {
+  var widths = alignments.map(_ => 0), text = ""
+  for row in rows {
+    for column, cell in row {
+      width = unicode.display_width(cell)
+      if width <= widest_column { widths[column] = max(widths[column], width) }
+    }
+  }
+
+  for row in rows {
+    cells = List.filled_by(row.size, column => match alignments[column] {
+      :left => unicode.pad_end(row[column], widths[column])
+      :right => unicode.pad_start(row[column], widths[column])
+    })
+
+    text.add(cells.join("  ") + "\n")
+  }
+
+  text
 }
 
 fn Scorecard.totals(self) -> Text {
