@@ -238,19 +238,7 @@ pub simd fn Lister.list(self, edit landings: Landings, enough: Size) -> List<u8>
       label = labels[move]
       room = most_number_bytes + head_size + label.size
       if size + room > text.size { text.grow_by(room + growth_bytes, 0) }
-      size += high.write_span(
-        last - label.steps + 1,
-        last,
-        edit text[size..size + most_number_bytes],
-      )
-      text[size..size + head_size].copy_from(label.head)
-      if label.size > head_size {
-        text[size + head_size..size + label.size].copy_from(
-          @tails[label.tail_at..].first_items(label.size - head_size)
-        )
-      }
-
-      size += label.size
+      size += @write_line(label, last, high, edit text[size..size + room])
       move = label.next_in_chain else break
     }
 
@@ -260,6 +248,21 @@ pub simd fn Lister.list(self, edit landings: Landings, enough: Size) -> List<u8>
   landings.listed = listed
   text.truncate(size)
   text
+}
+
+// Writes the line for a move that ends at step `last`, and returns how many bytes that takes.
+inline fn Lister.write_line(self, label: Label, last: Int, high: High, edit out: [u8]) -> Size {
+  require out.size == most_number_bytes + head_size + label.size
+  claim never allocates
+
+  at = high.write_span(last - label.steps + 1, last, edit out[..most_number_bytes])
+  out[at..at + head_size].copy_from(label.head)
+  if label.size > head_size {
+    tail = @tails[label.tail_at..].first_items(label.size - head_size)
+    out[at + head_size..at + label.size].copy_from(tail)
+  }
+
+  at + label.size
 }
 
 // A step's number without its last four digits. `size` is 0 unless it has from one to eight others.
