@@ -289,7 +289,21 @@ inline fn High.write_span(self, first: Int, last: Int, edit out: [u8]) -> Size {
 }
 
 fn write_any_span(first: Int, last: Int, edit out: [u8]) -> Size {
-  text = "{first}-{last}"
-  out[..text.size].copy_from(text)
-  text.size
+  dash = write_number(first, edit out)
+  out[dash] = '-'
+  dash + 1 + write_number(last, edit out[dash + 1..])
+}
+
+// Returns how many digits it wrote. With `Int.write_digits` here, `spot` measured 16% slower.
+fn write_number(step: Int, edit out: [u8]) -> Size {
+  require step > 0
+
+  size = step.ilog10() + 1
+  var left = step
+  for at in reverse 0..size {
+    out[at] = '0' + u8(left % 10)
+    left /= 10
+  }
+
+  size
 }
