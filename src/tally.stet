@@ -1,6 +1,7 @@
 // Counts a dance in stretches, which can be walked at the same time and added up in any order.
 part proofs/tally
 
+import ./automaton { Chains }
 import ./layout { RowNumber, Table }
 import ./mat { NotAPad, Pad }
 import ./matching { all_at_once }
@@ -79,25 +80,28 @@ pub spec fn Tally.steps_of(self, number: Size) -> [Pad] {
 
 // However a dance is cut up, and in whatever order its stretches are added, each move is counted as
 // often as trying it at every position finds it. That holds for any table, renumbered or not.
-pub proof fn counts_every_landing(table: Table, tally: Tally, stretches: [List<Pad>], id: Size) {
+pub proof fn counts_every_landing(
+  table: Table,
+  chains: Chains,
+  tally: Tally,
+  stretches: [List<Pad>],
+  id: Size,
+) {
   spec (moves, dance) = (table.machine.moves, all_at_once(stretches))
 
-  require tally.is_exact(table), id < moves.size, stretches.size < 1 << 48
+  require table.has_chains(chains), tally.is_exact(table), id < moves.size, stretches.size < 1 << 48
   require every number: Size { tally.has(number) == (number < stretches.size) }
   require every number in 0..stretches.size { tally.steps_of(Size(number)) == stretches[number] }
 
   claim tally.steps == dance.size
-  claim if table.chains(table.machine.chains) returns chains {
-    if chains.count_landings(tally.visits) returns landings {
-      landings[id] == matching.times_landed(dance, moves[id])
-    }
+  claim tally.visits.size == chains.first.size  // So `count_landings` accepts them.
+  claim if chains.count_landings(tally.visits) returns landings {
+    landings[id] == matching.times_landed(dance, moves[id])
   }
 
   prove tally.parts == stretches
   prove tally.early.size == 0
-  if table.chains(table.machine.chains) returns by_row {
-    layout.visits_are_landings(table, dance, by_row.runs, tally.visits, id)
-  }
+  layout.visits_are_landings(table, dance, chains.runs, tally.visits, id)
 }
 
 pub fn Tally.new(table: Table) -> Tally {
