@@ -100,8 +100,9 @@ or that a call ends.
   automaton's start and transitions. A step leads to a row before the divide just if it lands a move.
   So all that follows holds after any rehearsal.
 - **Renumbering** keeps every row, on its own side of the divide. Among the rows that one pad leads to,
-  the order that it chooses puts the busiest nearest the divide. That the table takes that order, and
-  not another valid one, is only tested.
+  the new table has the busiest states nearest the divide, by the counts that it's given. The start has
+  several rows, and may be ranked by any of them. That a rehearsal gives it the right counts is only
+  tested.
 - **Decoding** a piece of text gives the steps that reading it a byte at a time would, wherever the
   text is cut. It fails just if there's a mistake, and then gives the steps before the first one.
 - **The 64 lanes** count and find just the visits that single steps would, and end at the same row.

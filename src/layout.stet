@@ -385,6 +385,15 @@ fn Table.block_after(self, row: RowNumber, pad: Pad) -> Block {
   }
 }
 
+// Whether a row for one state had no more visits than a row for the other.
+spec fn Table.is_no_busier(self, visits: [u32], state: State, other: State) -> Bool {
+  visits.size == @states.size and any a in 0..visits.size {
+    any b in 0..visits.size {
+      @states[a] == state and @states[b] == other and visits[a] <= visits[b]
+    }
+  }
+}
+
 // Returns the table with its rows ranked by their visits. Ties keep their order.
 pub fn Table.renumbered(self, visits: [u32]) -> Table {
   require visits.size == @states.size
@@ -405,12 +414,36 @@ pub fn Table.renumbered(self, visits: [u32]) -> Table {
     }
   }
 
+  // Among the rows that one pad leads to, the states get busier toward the divide, from both sides.
+  claim every now in pad_count..@landing_rows() {
+    @is_no_busier(visits, result.states[now - pad_count], result.states[now])
+  }
+
+  claim every now in @landing_rows() + pad_count..@states.size {
+    @is_no_busier(visits, result.states[now], result.states[now - pad_count])
+  }
+
   // A row keeps its pad and its side of the divide, so each pad's column is ranked by itself.
   columns = parallel.filled_by(pad_count, pad => @ranked_column(Pad(pad), visits))
   (new_blocks, states) = @moved_rows(columns)
   start = row_in(new_blocks[@start], Pad(@start % pad_count))
   spec moving = Moving { columns, new_blocks }
   proof rows_are_paired(moving, @landing_blocks)
+  prove every now in 0..@states.size {
+    was = row_in(columns[now % pad_count][now / pad_count], Pad(now % pad_count))
+    was < @states.size and states[now] == @states[was]
+  }
+
+  prove every now in pad_count..@states.size {
+    (pad, block) = (Pad(now % pad_count), now / pad_count)
+    (a, b) = (row_in(columns[pad][block - 1], pad), row_in(columns[pad][block], pad))
+    a < @states.size
+      and b < @states.size
+      and states[now - pad_count] == @states[a]
+      and states[now] == @states[b]
+      and (if now < @landing_rows() { visits[a] <= visits[b] })
+      and (if now >= @landing_rows() + pad_count { visits[b] <= visits[a] })
+  }
 
   cells = Cells.of(@states.size, @cells is :narrow(_), (row, pad) => {
     was = row_in(columns[row % pad_count][row / pad_count], Pad(row % pad_count))
