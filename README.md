@@ -108,7 +108,8 @@ or that a call ends.
 - **The 64 lanes** count and find just the visits that single steps would, and end at the same row.
 - **`judge`'s counts.** Cut a dance into any stretches, feed those in any pieces, and add each once
   under its own number, in any order. If no mistake is reported, each move's count is what trying it at
-  every position finds (`counts_every_landing` in src/tally.stet).
+  every position finds (`counts_every_landing` in src/tally.stet). Adding them fails just if one of
+  them was marked as having a mistake.
 - **`spot`'s landings.** If a piece starts where the earlier steps left off, so does the next. The
   steps found in it are then just those that land a move, in order, each with the first move of its
   chain.
@@ -118,8 +119,8 @@ or that a call ends.
 
 The proofs stop where the files, the cores and the printing begin. These are only tested:
 - Reading files and pipes, replaying the opening, and handing each stretch or piece to a core once,
-  with its number and its place in the dance. So is which mistake `judge` reports, and that it reports
-  none in a good dance.
+  with its number and its place in the dance. So is marking the stretches that have a mistake, and
+  which mistake `judge` reports.
 - Turning landings into `spot`'s lines, and counts into a scorecard.
 - Parsing a book, the made-up books and dancers, the timing's figures and verdict, and the speed.
 

@@ -23,6 +23,8 @@ data Seam {
 // All the steps that it has been fed.
 pub spec fn Stretch.steps(self) -> [Pad] { @seam.steps }
 
+pub spec fn Stretch.has_mistake(self) -> Bool { @seam.mistake is not none }
+
 pub spec fn Stretch.is_exact(self, table: Table) -> Bool {
   @seam.is_exact(table)
     and @visits.size == table.divide()
@@ -67,6 +69,13 @@ pub spec fn Tally.is_exact(self, table: Table) -> Bool {
 // Whether the stretch with this number has been added.
 pub spec fn Tally.has(self, number: Size) -> Bool { number < @parts.size or @early.has(number) }
 
+// Whether a stretch that's waiting for an earlier one has a mistake.
+pub spec fn Tally.holds_mistake(self) -> Bool {
+  any number: Size {
+    @early.get(number) is some(seam) and seam.mistake is not none
+  }
+}
+
 // That stretch's steps.
 pub spec fn Tally.steps_of(self, number: Size) -> [Pad] {
   if number < @parts.size {
@@ -93,6 +102,7 @@ pub proof fn counts_every_landing(
   require every number: Size { tally.has(number) == (number < stretches.size) }
   require every number in 0..stretches.size { tally.steps_of(Size(number)) == stretches[number] }
 
+  claim not tally.holds_mistake()  // So if any stretch had one, `add` has failed.
   claim tally.steps == dance.size
   claim tally.visits.size == chains.first.size  // So `count_landings` accepts them.
   claim if chains.count_landings(tally.visits) returns landings {
@@ -106,6 +116,7 @@ pub proof fn counts_every_landing(
 
 pub fn Tally.new(table: Table) -> Tally {
   claim result.is_exact(table) and every number: Size { not result.has(number) }
+  claim not result.holds_mistake()
 
   Tally { visits: List.filled(table.landing_rows(), 0), row: table.start }
 }
@@ -117,6 +128,12 @@ pub fn Tally.add(edit self, table: Table, number: Size, take stretch: Stretch) {
     (old self).is_exact(table) and (old stretch).is_exact(table) and not (old self).has(number)
   claim if is_new and succeeds {
     @is_exact(table) and @gained(old self, number, (old stretch).steps())
+  }
+
+  // It fails only for a stretch that has a mistake, and never forgets one.
+  spec has_mistake = (old self).holds_mistake() or (old stretch).has_mistake()
+  claim if is_new {
+    if fails { has_mistake } else { @holds_mistake() == has_mistake }
   }
 
   spec added = stretch.steps()
@@ -131,6 +148,7 @@ pub fn Tally.add(edit self, table: Table, number: Size, take stretch: Stretch) {
   @early[number] = take stretch.seam
   while @early.has(@joined) {
     invariant if is_new { @adds_up(table) and @gained(old self, number, added) }
+    invariant if is_new { @holds_mistake() == has_mistake }
 
     @join_next(table)
   }
@@ -149,6 +167,12 @@ fn Tally.join_next(edit self, table: Table) {
     @adds_up(table) and every number: Size {
       @has(number) == (old self).has(number) and @steps_of(number) == (old self).steps_of(number)
     }
+  }
+
+  claim if fails {
+    (old self).holds_mistake()
+  } else {
+    @holds_mistake() == (old self).holds_mistake()
   }
 
   seam = @early.swap_remove(@joined) else panic("the next stretch hasn't been added")
