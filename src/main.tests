@@ -125,6 +125,20 @@ test "the timing compares the table as built with one renumbered for the rehears
   })
 }
 
+test "the first fifth of a dance is only rehearsed, and the rest is only timed" with scenarios {
+  with_tool(() => {
+    write_file("book", "A: eq\nB: qq\nC: ww")
+
+    // Timing the first fifth would take a second cache line.
+    write_file("long", "w".repeat(4000) + "q".repeat(16_000))
+    expect run_command("judge book long").stderr.lines()[3].ends_with(" 1")
+
+    // Rehearsing the later steps would bring their two states together.
+    write_file("long", "d".repeat(4000) + ("q".repeat(500) + "w".repeat(500)).repeat(16))
+    expect run_command("judge book long").stderr.lines()[4].ends_with(" 2")
+  })
+}
+
 test "a reader that goes away ends the tool with 141" with scenarios {
   with_tool(() => {
     process = start_command("spot book dance")

@@ -1,6 +1,25 @@
 import ./automaton { Automaton }
 import ./book
 import ./mat
+import ./plain
+
+test "a rehearsal in any pieces counts each step for the row that it leads to" (
+  seed: Int,
+  size: u8,
+) {
+  sample = plain.sample(seed)
+  table = Table.new(Automaton.new(sample.moves))
+  var rehearsal = Rehearsal.new(table)
+  for piece in sample.steps.chunks(1 + Int(size)) { rehearsal.feed(piece) }
+
+  var visits = List.filled(table.row_count(), u32(0)), row = table.start
+  for pad in sample.steps {
+    row = table.next(row, pad)
+    visits[row] += 1
+  }
+
+  expect rehearsal.visits == visits
+}
 
 test "a rehearsal can have more steps than a count can hold" {
   table = Table.new(Automaton.new(book.parse("A: q")))

@@ -65,6 +65,7 @@ def check_long_dance(text):
     result = run("judge book long --top 20000")
     assert time.monotonic() - started < 20, "50 million steps should take seconds"
     assert re.search(r"^Steps danced +50,000,000$", result.stdout, re.MULTILINE)
+    assert "Timing of 4,000,000 steps" in result.stderr
     assert re.search(r"^Renumbered +\d+\.\d\d ", result.stderr, re.MULTILINE)
 
     # A pipe, and the lack of line breaks, cut the steps at other places.
