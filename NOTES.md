@@ -1,7 +1,9 @@
 # Notes
 
 ## Open questions
-None. SPEC.md leaves the mat, the moves, the dancers and the scoring to the builder.
+SPEC.md leaves the mat, the moves, the dancers and the scoring to the builder, and gives no format for a book.
+
+- Should a name be allowed to hold a colon? It is, as in `Act 2: Finale: qe`, so two slips are read as a move and not refused. `Tap: qq # was: qw` is one move with the steps `qw`, and a book whose lines end in a lone carriage return is one line, which keeps only its last move's steps. Ending a name at its first colon would refuse both, and such names too.
 
 ## Rules that must always hold
 1. I get credit for every move I land, even one that overlaps another or is tucked inside it, and for no move that I didn't land. The moves spotted are exactly those found by trying every move at every position.
@@ -11,12 +13,13 @@ None. SPEC.md leaves the mat, the moves, the dancers and the scoring to the buil
 5. The timing says what was measured, even when renumbering made no difference or made things slower.
 
 ## Other rules
-- A book is UTF-8. Its blank lines, and lines that start with #, are skipped.
+- A book is UTF-8, and its lines end with LF or CR LF. Its blank lines, and lines that start with #, are skipped.
 - A move's name ends at the last colon on its line, and control characters in it are shown as U+FFFD.
 - A move needs a name and at least one step. An empty book or dance is allowed, and scores 0.
 - Each line of a book is its own move, even if it repeats another's name or steps, and each gets credit.
-- Pads are lower-case letters. Any other character in a dance, apart from white space, is a mistake: `judge` scores nothing, and `spot` stops after listing what was landed before it.
+- Pads are lower-case letters. Any other character in a dance, apart from white space (a space, tab, LF, CR or form feed), is a mistake: `judge` scores nothing, and `spot` stops after listing what was landed before it.
 - `spot` lists landings by their last step, then longest first, then in the book's order. It prints them as the steps arrive, and only renumbers if it's given `--rehearsal`.
+- A dance in a regular file is read up to the size that it had when it was opened. To follow a live mat, use a pipe.
 - The scorecard lists the 10 moves that earned most, or `--top N`, with ties in the book's order. Its totals cover all the moves.
 - A name or a run of steps that's over 60 columns wide is printed whole on the scorecard, and pushes the rest of its own line to the right. It doesn't widen its column.
 - Steps in a `--rehearsal` file earn nothing, and no move carries over from them into the dance. A dance's own opening is scored in full.
@@ -25,4 +28,4 @@ None. SPEC.md leaves the mat, the moves, the dancers and the scoring to the buil
 - The timing's cache lines are those of the transitions that the timed steps read. They describe the table's layout, so they change when it does.
 - A made-up book never repeats a name or a run of steps. The same options always give the same book or dance.
 - A book whose automaton needs more than 2^32 states is refused.
-- The exit code is 1 for a mistake in a book or a dance, and 2 for a wrong option or a file or stream that fails.
+- The exit code is 1 for a mistake in a book or a dance, and 2 for a wrong option or a file or stream that fails. Standard error is the exception: if the timing can't be written there, the code is still 0.

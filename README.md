@@ -113,9 +113,13 @@ or that a call ends.
 - **`spot`'s landings.** If a piece starts where the earlier steps left off, so does the next. The
   steps found in it are then just those that land a move, in order, each with the first move of its
   chain.
-- **The timing** walks the cells of the table that it's asked to time.
-- **Allocation.** Decoding a piece, and counting its visits to the table's rows, never allocate.
-  Reading that piece, setting up each stretch and making `spot`'s lines aren't covered.
+- **The timing** walks the cells of the table that it's asked to time, over the whole of each piece of
+  steps, and never reports one table with the other's times. That `judge` gives it the right tables and
+  steps is only tested.
+- **Allocation.** Decoding a piece, counting its visits to the table's rows, and writing one of
+  `spot`'s lines never allocate. Reading that piece, setting up each stretch, and `spot`'s lists of a
+  piece's landings and text aren't covered. `spot` also allocates once every 10,000 steps, for their
+  first digits.
 
 The proofs stop where the files, the cores and the printing begin. These are only tested:
 - Reading files and pipes, replaying the opening, and handing each stretch or piece to a core once,
