@@ -229,6 +229,7 @@ fn Automaton.link_fallbacks(edit self, trie: ProofOnly<Trie>) {
 
     var count: Size = 0
     for at, (state, fallback) in level {
+      // The states that are done have all their edges, and their children make the next level.
       invariant trie.is_linked(@next, done) and trie.is_level(deeper, count, depth + 1)
       invariant every other in 0..size {
         done[other] == (trie.runs[other].size < depth or is_listed(level, at, other))

@@ -429,6 +429,8 @@ pub fn Table.renumbered(self, visits: [u32]) -> Table {
   start = row_in(new_blocks[@start], Pad(@start % pad_count))
   spec moving = Moving { columns, new_blocks }
   proof rows_are_paired(moving, @landing_blocks)
+
+  // Each row has the state that its column names, so the columns' order is the table's.
   prove every now in 0..@states.size {
     was = row_in(columns[now % pad_count][now / pad_count], Pad(now % pad_count))
     was < @states.size and states[now] == @states[was]

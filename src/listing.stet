@@ -190,6 +190,8 @@ inline fn marks_for(found: [Visit], size: Size) -> List<u64> {
   var marks = List.filled(size.ceil_div(64), u64(0))
   for index, (at, _) in found {
     invariant every other in 0..size { is_marked(marks, other) == is_found(found, index, other) }
+
+    // No two visits share a step, so each adds a mark.
     invariant rank(marks, size) == index
 
     spec before = marks

@@ -189,6 +189,7 @@ inline fn decode_sparse_block(
   var left = ~blanks, count = first
   spec var done = 0
   while left != 0 {
+    // The steps of the block's first `done` bytes have been written.
     invariant 0 <= done <= block_size and has_steps(text, at + done, steps, count)
     invariant count == first + done - count_ones(blanks, done)
     invariant every bit in 0..block_size {

@@ -193,6 +193,5 @@ fn Tally.join_next(edit self, table: Table) {
   @steps += seam.size
   @joined += 1
   @parts = proof_only(@parts + [seam.steps])
-  prove all_at_once(@parts) == all_at_once(old @parts) + seam.steps
   if seam.mistake is some(byte) { fail NotAPad { byte, steps_before: @steps } }
 }

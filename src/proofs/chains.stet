@@ -140,7 +140,6 @@ proof fn next_is_reached(chains: Chains, state: Int, move: Int, turn: Int) {
   }
 
   (moves, giver) = (chains.moves, chains.longest_first[turn])
-  prove is_next_landed(moves, giver, chains.next[giver])
 
   if chains.next[giver] is some(tucked) { prove precedes(moves, giver, tucked) }
 }

@@ -310,9 +310,7 @@ pub proof fn visits_are_landings(
   claim matching.visits_that_land(runs, visits, table.machine.moves[id])
     == matching.times_landed(dance, table.machine.moves[id])
 
-  if dance.size == 0 {
-    prove every row in 0..visits.size { visits[row] == 0 }
-  } else {
+  if dance.size > 0 {
     (move, earlier, row) =
       (table.machine.moves[id], dance[..dance.size - 1], table.walked(table.start, dance))
     walk_lands(table, dance)
