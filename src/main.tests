@@ -63,6 +63,40 @@ test "a mistake is reported with its place, and nothing is scored" with scenario
   })
 }
 
+test "a book's lines may end with a lone carriage return" with scenarios {
+  card = """
+    Steps danced           6
+    Moves landed           4
+    Different moves   3 of 3
+    Points for moves      16
+    Variety bonus         30
+    SCORE                 46
+
+    Move        Steps  Worth  Landed  Points
+    Box Step    qeda       9       1       9
+    Double Tap  qq         2       2       4
+    Slide       ed         3       1       3
+
+    """
+
+  with_tool(() => {
+    write_file("book", "Box Step: qeda\rSlide: ed\rDouble Tap: qq\r")
+    expect run_command("judge book", input: "qq qeda\n") == judged(card)
+    write_file("book", "# My book\rBox Step: qeda\rSlide: ed\rDouble Tap: qq")
+    expect run_command("spot book", input: "qq qeda\n")
+      == CommandResult { stdout: "1-2 Double Tap\n2-3 Double Tap\n4-5 Slide\n3-6 Box Step\n" }
+    write_file(
+      "book",
+      "\u{feff}# Note: saved at 10:30\r\n\rTap #1: qq\r  # was: qw: no\nSlide : e d\r\n",
+    )
+    expect run_command("spot book", input: "qq\rqed\n")
+      == CommandResult { stdout: "1-2 Tap #1\n2-3 Tap #1\n4-5 Slide\n" }
+    write_file("book", "Tap: qq\rqw\n")
+    expect run_command("spot book", input: "qqqw\n")
+      == refusal(1, "book: line 2: expected a name, a colon and steps, as in Box Step: qeda")
+  })
+}
+
 test "spot lists each landing as it ends, longest first" with scenarios {
   with_tool(() => {
     expect run_command("spot book dance")
