@@ -17,3 +17,71 @@ test "a move's line reads back the same" (steps: Steps) {
   move = Move { name: "Moon Walk", steps }
   expect parse(move.line()) == [move]
 }
+
+// What a line is meant to be. The tests write it out, and know what has to be read back.
+type Line = move(Steps) | empty | spaces | comment | steps_alone | name_alone
+
+table Ending | text: Str {
+  lf         | "\n"
+  cr_lf      | "\r\n"
+  cr         | "\r"
+}
+
+fn Line.text(self, name: Str) -> Text {
+  match self {
+    :move(steps) => " {name} : {mat.spell(steps)}"
+    :empty => ""
+    :spaces => " \t"
+    :comment => " # {name}: qq: w"
+    :steps_alone => "qw"
+    :name_alone => "{name}:"
+  }
+}
+
+fn name_on(index: Int) -> Text { "Pas chassé #{index}" }
+
+fn saved(lines: [(Line, Ending)], has_last_ending: Bool) -> Text {
+  var book = ""
+  for index, (line, ending) in lines {
+    book.add(line.text(name_on(index)))
+    if index == lines.size - 1 and not has_last_ending { break }
+
+    // An LF straight after a CR would be part of the line ending before it.
+    book.add(if ending is :lf and book.ends_with("\r") { "\r\n" } else { ending.text })
+  }
+
+  book
+}
+
+fn expect_read_as(book: Str, lines: [Line]) {
+  var moves = List<Move>()
+  for index, line in lines {
+    problem: Problem = match line {
+      :move(steps) => {
+        moves.push(Move { name: name_on(index), steps })
+        continue
+      }
+      :empty | :spaces | :comment => continue
+      :steps_alone => :no_colon
+      :name_alone => :no_steps
+    }
+
+    expect parse(book) fails BadLine(bad) and bad == BadLine { line_number: index + 1, problem }
+    return
+  }
+
+  expect parse(book) == moves
+}
+
+test "a book is read as it was written, whatever ends its lines" (
+  lines: List<(Line, Ending)>,
+  has_last_ending: Bool,
+  has_byte_order_mark: Bool,
+) {
+  start = if has_byte_order_mark { "\u{feff}" } else { "" }
+  meant = lines.map(((line, _)) => line)
+  expect_read_as(start + saved(lines, has_last_ending), meant)
+  for ending in Ending.all {
+    expect_read_as(start + saved(meant.map(line => (line, ending)), has_last_ending), meant)
+  }
+}
