@@ -3,7 +3,7 @@
 ## Open questions
 SPEC.md leaves the mat, the moves, the dancers and the scoring to the builder, and gives no format for a book.
 
-- Should a name be allowed to hold a colon? It is, as in `Act 2: Finale: qe`, so two slips are read as a move and not refused. `Tap: qq # was: qw` is one move with the steps `qw`, and a book whose lines end in a lone carriage return is one line, which keeps only its last move's steps. Ending a name at its first colon would refuse both, and such names too.
+- Should a name be allowed to hold a colon? It is, as in `Act 2: Finale: qe`, so `Tap: qq # was: qw` is one move with the steps `qw`. Ending a name at its first colon would refuse that, and such names too.
 
 ## Rules that must always hold
 1. I get credit for every move I land, even one that overlaps another or is tucked inside it, and for no move that I didn't land. The moves spotted are exactly those found by trying every move at every position.
@@ -11,9 +11,11 @@ SPEC.md leaves the mat, the moves, the dancers and the scoring to the builder, a
 3. My steps get the same result whether they arrive in pieces or all at once.
 4. Judging allocates nothing per step, and tens of millions of steps against twenty thousand moves take seconds at most.
 5. The timing says what was measured, even when renumbering made no difference or made things slower.
+6. My book gives the same moves, or the same mistake on the same line, whether it's saved with LF, CR LF or CR.
 
 ## Other rules
-- A book is UTF-8, and its lines end with LF or CR LF. Its blank lines, and lines that start with #, are skipped.
+- A book is UTF-8, and may begin with a byte order mark. Its blank lines, and lines that start with #, are skipped.
+- LF, CR LF and a lone CR each count as one line ending when a book's lines are numbered.
 - A move's name ends at the last colon on its line, and control characters in it are shown as U+FFFD.
 - A move needs a name and at least one step. An empty book or dance is allowed, and scores 0.
 - Each line of a book is its own move, even if it repeats another's name or steps, and each gets credit.

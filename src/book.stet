@@ -5,6 +5,9 @@
 import printf
 import ./mat { Pad }
 
+const line_breaks = ascii_set("\r\n")
+const byte_order_mark = "\u{feff}"
+
 pub type Steps = List<Pad> where it.size > 0
 pub data Move { name: Text, steps: Steps }
 
@@ -24,13 +27,30 @@ pub fn BadLine.message(self) -> Text {
 
 pub fn parse(text: Str) -> List<Move> {
   var moves = List<Move>()
-  for index, line in text.trim_prefix("\u{feff}").lines() {
+  for index, line in split_lines(skip_marks(text)) {
     if line.is_blank() or line.trim_start().starts_with("#") { continue }
     move = parse_move(line) catch problem { fail BadLine { line_number: index + 1, problem } }
     moves.push(move)
   }
 
   moves
+}
+
+// An editor may add a byte order mark to a book that already has one.
+fn skip_marks(text: Str) -> Str {
+  text.trim_prefix(byte_order_mark).trim_prefix(byte_order_mark)
+}
+
+// A line ends with LF, CR LF or a lone CR. The prelude's `lines` only knows the first two.
+fn split_lines(text: Str) -> List<Str> {
+  var lines = List<Str>(), rest = text
+  while not rest.is_empty() {
+    (line, after) = rest.cut_in(line_breaks)
+    lines.push(line)
+    rest = rest[line.size..].strip_prefix("\r\n") else after else break
+  }
+
+  lines
 }
 
 fn parse_move(line: Str) -> Move {

@@ -4,6 +4,10 @@ test "a book has a move on each line" {
   expect parse("").is_empty()
 }
 
+test "a book may begin with two byte order marks" {
+  expect parse("\u{feff}\u{feff}# Basics\nA: q") == [Move { name: "A", steps: [0] }]
+}
+
 test "a bad line is refused with its number" {
   expect parse("A: q\n\nB q") fails BadLine { line_number: 3, problem: :no_colon }
   expect parse(" : q") fails BadLine { line_number: 1, problem: :no_name }
