@@ -97,6 +97,25 @@ test "a book's lines may end with a lone carriage return" with scenarios {
   })
 }
 
+fn extra_colon_on(line_number: Int) -> CommandResult {
+  refusal(1, "book: line {line_number}: more than one colon, but a name can't hold one")
+}
+
+test "a move's line with a second colon is refused by every command" with scenarios {
+  command = each("judge book", "spot book", "dance book --steps 10")
+  (text, line_number) = each(
+    ("Box Step: qedaSlide: ed\nDouble Tap: qq\n", 1),
+    ("Tap: qq # was: qw\n", 1),
+    ("Slide: ed\nAct 2: Finale: s\n", 2),
+    ("A: q\r\nB: w\r\rC: e\nAct 2: Finale: s\rD: x\n", 5),
+  )
+
+  with_tool(() => {
+    write_file("book", text)
+    expect run_command(command, input: "qq qeda\n") == extra_colon_on(line_number)
+  })
+}
+
 test "spot lists each landing as it ends, longest first" with scenarios {
   with_tool(() => {
     expect run_command("spot book dance")
