@@ -4,6 +4,7 @@
 //     Box Step: qeda
 import printf
 import ./mat { Pad }
+import ./notation
 
 const line_breaks = ascii_set("\r\n")
 const byte_order_mark = "\u{feff}"
@@ -54,6 +55,9 @@ fn split_lines(text: Str) -> List<Str> {
 }
 
 fn parse_move(line: Str) -> Move {
+  claim succeeds == notation.is_move(line)
+  claim if succeeds { notation.is_written_as(result, line) }
+
   (name, some(letters)) = line.cut_last(':') else fail Problem.no_colon
   if name.is_blank() { fail Problem.no_name }
   steps = mat.decode(letters) catch mistake { fail Problem.bad_step(mistake) }
