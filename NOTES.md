@@ -3,8 +3,6 @@
 ## Open questions
 SPEC.md leaves the mat, the moves, the dancers and the scoring to the builder, and gives no format for a book.
 
-- Should a name be allowed to hold a colon? It is, as in `Act 2: Finale: qe`, so `Tap: qq # was: qw` is one move with the steps `qw`. Ending a name at its first colon would refuse that, and such names too.
-
 ## Rules that must always hold
 1. I get credit for every move I land, even one that overlaps another or is tucked inside it, and for no move that I didn't land. The moves spotted are exactly those found by trying every move at every position.
 2. Renumbering never changes a match or a score, even when my dance looks nothing like the rehearsal.
@@ -16,7 +14,8 @@ SPEC.md leaves the mat, the moves, the dancers and the scoring to the builder, a
 ## Other rules
 - A book is UTF-8, and may begin with a byte order mark. Its blank lines, and lines that start with #, are skipped.
 - LF, CR LF and a lone CR each count as one line ending when a book's lines are numbered.
-- A move's name ends at the last colon on its line, and control characters in it are shown as U+FFFD.
+- Only a whole line can be a comment, and it may hold any number of colons. A name may have a # after its first character, and control characters in it are shown as U+FFFD.
+- A move's line with a second colon is reported as `more than one colon`, whatever else is wrong with it.
 - A move needs a name and at least one step. An empty book or dance is allowed, and scores 0.
 - Each line of a book is its own move, even if it repeats another's name or steps, and each gets credit.
 - Pads are lower-case letters. Any other character in a dance, apart from white space (a space, tab, LF, CR or form feed), is a mistake: `judge` scores nothing, and `spot` stops after listing what was landed before it.

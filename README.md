@@ -13,8 +13,9 @@ The mat has six pads. A dance is their letters in order, and white space is igno
     q w e
     a s d
 
-A book has a name, a colon and steps on each line. A line ends with LF, CR LF or a lone CR, in any
-mixture, and the last line needs no ending.
+A book has a name, a colon and steps on each line. A name can't hold a colon, so a move's line with
+more than one is refused. A line ends with LF, CR LF or a lone CR, in any mixture, and the last line
+needs no ending.
 
 A move is worth a point for each step, and a point for each row and column crossed from one step to
 the next. It earns that every time it's landed, and each different move earns a bonus of 10.

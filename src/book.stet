@@ -12,12 +12,13 @@ const byte_order_mark = "\u{feff}"
 pub type Steps = List<Pad> where it.size > 0
 pub data Move { name: Text, steps: Steps }
 
-pub type Problem = no_colon | no_name | no_steps | bad_step(mat.NotAPad)
+pub type Problem = no_colon | extra_colon | no_name | no_steps | bad_step(mat.NotAPad)
 pub data BadLine { line_number: Int, problem: Problem }
 
 pub fn BadLine.message(self) -> Text {
   reason: Text = match @problem {
     :no_colon => "expected a name, a colon and steps, as in Box Step: qeda"
+    :extra_colon => "more than one colon, but a name can't hold one"
     :no_name => "the move has no name"
     :no_steps => "the move has no steps"
     :bad_step(mistake) => mistake.message()
@@ -58,7 +59,8 @@ fn parse_move(line: Str) -> Move {
   claim succeeds == notation.is_move(line)
   claim if succeeds { notation.is_written_as(result, line) }
 
-  (name, some(letters)) = line.cut_last(':') else fail Problem.no_colon
+  (name, some(letters)) = line.cut(':') else fail Problem.no_colon
+  if letters.has(':') { fail Problem.extra_colon }
   if name.is_blank() { fail Problem.no_name }
   steps = mat.decode(letters) catch mistake { fail Problem.bad_step(mistake) }
   if steps.is_empty() { fail Problem.no_steps }

@@ -1,6 +1,6 @@
 test "a book has a move on each line" {
-  expect parse("\u{feff}# Basics\r\n\r\n Box Step : qe da\r\nAct 2: Finale:s")
-    == [Move { name: "Box Step", steps: [0, 2, 5, 3] }, Move { name: "Act 2: Finale", steps: [4] }]
+  expect parse("\u{feff}# Basics\r\n\r\n Box Step : qe da\r\nAct #2:s")
+    == [Move { name: "Box Step", steps: [0, 2, 5, 3] }, Move { name: "Act #2", steps: [4] }]
   expect parse("").is_empty()
 }
 
@@ -13,6 +13,12 @@ test "a bad line is refused with its number" {
   expect parse(" : q") fails BadLine { line_number: 1, problem: :no_name }
   expect parse("A: ") fails BadLine { line_number: 1, problem: :no_steps }
   expect parse("A: qx") fails BadLine { line_number: 1, problem: :bad_step(_) }
+  expect parse("Tap: qq # easy") fails BadLine { line_number: 1, problem: :bad_step(_) }
+}
+
+test "a second colon is reported, whatever else is wrong with its line" {
+  line = each("Act 2: Finale: s", "::", " : q: w", "A: x:", "A:: q", "A: q: w: e")
+  expect parse("# a: b: c\n{line}\nB") fails BadLine { line_number: 2, problem: :extra_colon }
 }
 
 test "a name can't hold a control code" { expect parse("A\u{1b}[2J: q")[0].name == "A\u{fffd}[2J" }
@@ -23,7 +29,7 @@ test "a move's line reads back the same" (steps: Steps) {
 }
 
 // What a line is meant to be. The tests write it out, and know what has to be read back.
-type Line = move(Steps) | empty | spaces | comment | steps_alone | name_alone
+type Line = move(Steps) | empty | spaces | comment | steps_alone | name_alone | joined(Steps)
 
 table Ending | text: Str {
   lf         | "\n"
@@ -39,6 +45,7 @@ fn Line.text(self, name: Str) -> Text {
     :comment => " # {name}: qq: w"
     :steps_alone => "qw"
     :name_alone => "{name}:"
+    :joined(steps) => "{name}: {mat.spell(steps)}Slide: ed"
   }
 }
 
@@ -68,6 +75,7 @@ fn expect_read_as(book: Str, lines: [Line]) {
       :empty | :spaces | :comment => continue
       :steps_alone => :no_colon
       :name_alone => :no_steps
+      :joined(_) => :extra_colon
     }
 
     expect parse(book) fails BadLine(bad) and bad == BadLine { line_number: index + 1, problem }
