@@ -116,6 +116,15 @@ test "a move's line with a second colon is refused by every command" with scenar
   })
 }
 
+test "a byte that isn't UTF-8 doesn't hide the first bad line" with scenarios {
+  with_tool(() => {
+    write_file("book", concat(["A: q\rCaf", [0xe9], ": qq # was: qw"]))
+    expect run_command("spot book dance") == extra_colon_on(2)
+    write_file("book", concat(["A:\nCaf", [0xe9], ": qq"]))
+    expect run_command("spot book dance") == refusal(1, "book: line 1: the move has no steps")
+  })
+}
+
 test "spot lists each landing as it ends, longest first" with scenarios {
   with_tool(() => {
     expect run_command("spot book dance")
