@@ -125,6 +125,21 @@ test "a byte that isn't UTF-8 doesn't hide the first bad line" with scenarios {
   })
 }
 
+test "a book that's damaged anywhere is refused with that line's number" with scenarios {
+  lines = ["# a: b\r\n", "\r", "A: q\n", " \r", "B: w"]
+  damage = each(u8(0xe9), 0xff)
+  with_tool(() => {
+    for index, line in lines {
+      for at in 0..=line.trim_end_chars(ascii_set("\r\n")).size {
+        (before, after) = (lines[..index].join(""), lines[index + 1..].join(""))
+        write_file("book", concat([before, line[..at], [damage], line[at..], after]))
+        expect run_command("spot book dance")
+          == refusal(1, "book: line {index + 1}: the book isn't UTF-8")
+      }
+    }
+  })
+}
+
 test "spot lists each landing as it ends, longest first" with scenarios {
   with_tool(() => {
     expect run_command("spot book dance")
