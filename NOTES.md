@@ -3,6 +3,8 @@
 ## Open questions
 SPEC.md leaves the mat, the moves, the dancers and the scoring to the builder, and gives no format for a book.
 
+- Should a book that isn't UTF-8 be refused with a line's number? It is, as in `line 3: the book isn't UTF-8`, and a mistake on an earlier line is reported in its place. The owner asked both for rule 7 and for no change to books without a lone CR or a second colon, and this message had no number. Rule 7 was put first. The exit code is 1 either way.
+
 ## Rules that must always hold
 1. I get credit for every move I land, even one that overlaps another or is tucked inside it, and for no move that I didn't land. The moves spotted are exactly those found by trying every move at every position.
 2. Renumbering never changes a match or a score, even when my dance looks nothing like the rehearsal.
@@ -10,9 +12,10 @@ SPEC.md leaves the mat, the moves, the dancers and the scoring to the builder, a
 4. Judging allocates nothing per step, and tens of millions of steps against twenty thousand moves take seconds at most.
 5. The timing says what was measured, even when renumbering made no difference or made things slower.
 6. My book gives the same moves, or the same mistake on the same line, whether it's saved with LF, CR LF or CR.
+7. Each line of my book that isn't blank or a comment becomes exactly one move, with the name and steps that I wrote, or else the book is refused with the first bad line's number.
 
 ## Other rules
-- A book is UTF-8, and may begin with a byte order mark. Its blank lines, and lines that start with #, are skipped.
+- A book is UTF-8, even in its comments, and may begin with a byte order mark. Its blank lines, and lines that start with #, are skipped.
 - LF, CR LF and a lone CR each count as one line ending when a book's lines are numbered.
 - Only a whole line can be a comment, and it may hold any number of colons. A name may have a # after its first character, and control characters in it are shown as U+FFFD.
 - A move's line with a second colon is reported as `more than one colon`, whatever else is wrong with it.

@@ -12,11 +12,12 @@ const byte_order_mark = "\u{feff}"
 pub type Steps = List<Pad> where it.size > 0
 pub data Move { name: Text, steps: Steps }
 
-pub type Problem = no_colon | extra_colon | no_name | no_steps | bad_step(mat.NotAPad)
+pub type Problem = not_utf8 | no_colon | extra_colon | no_name | no_steps | bad_step(mat.NotAPad)
 pub data BadLine { line_number: Int, problem: Problem }
 
 pub fn BadLine.message(self) -> Text {
   reason: Text = match @problem {
+    :not_utf8 => "the book isn't UTF-8"
     :no_colon => "expected a name, a colon and steps, as in Box Step: qeda"
     :extra_colon => "more than one colon, but a name can't hold one"
     :no_name => "the move has no name"
@@ -27,25 +28,31 @@ pub fn BadLine.message(self) -> Text {
   "line {@line_number}: {reason}"
 }
 
-pub fn parse(text: Str) -> List<Move> {
+pub fn parse(book: [u8]) -> List<Move> {
   var moves = List<Move>()
-  for index, line in split_lines(skip_marks(text)) {
-    if line.is_blank() or line.trim_start().starts_with("#") { continue }
-    move = parse_move(line) catch problem { fail BadLine { line_number: index + 1, problem } }
-    moves.push(move)
+  for index, line in split_lines(skip_marks(book)) {
+    parsed = parse_line(line) catch found {
+      // A second colon is never a step, so such a line ends up here, whatever else is wrong with
+      // it.
+      problem: Problem = if has_extra_colon(line) { :extra_colon } else { found }
+      fail BadLine { line_number: index + 1, problem }
+    }
+
+    if parsed is some(move) { moves.push(move) }
   }
 
   moves
 }
 
 // An editor may add a byte order mark to a book that already has one.
-fn skip_marks(text: Str) -> Str {
-  text.trim_prefix(byte_order_mark).trim_prefix(byte_order_mark)
+fn skip_marks(book: [u8]) -> [u8] {
+  rest = book.strip_prefix(byte_order_mark) else return book
+  rest.strip_prefix(byte_order_mark) else rest
 }
 
 // A line ends with LF, CR LF or a lone CR. The prelude's `lines` only knows the first two.
-fn split_lines(text: Str) -> List<Str> {
-  var lines = List<Str>(), rest = text
+fn split_lines(text: [u8]) -> List<[u8]> {
+  var lines = List<[u8]>(), rest = text
   while not rest.is_empty() {
     (line, after) = rest.cut_in(line_breaks)
     lines.push(line)
@@ -55,12 +62,23 @@ fn split_lines(text: Str) -> List<Str> {
   lines
 }
 
+// Returns none for a blank line or a comment.
+fn parse_line(line: [u8]) -> Move? {
+  text = line.utf8() else fail Problem.not_utf8
+  if text.is_blank() or is_comment(line) { none } else { parse_move(text) }
+}
+
+fn is_comment(line: [u8]) -> Bool { line.trim_start().starts_with("#") }
+
+fn has_extra_colon(line: [u8]) -> Bool {
+  not is_comment(line) and line.count(byte => byte == ':') > 1
+}
+
 fn parse_move(line: Str) -> Move {
   claim succeeds == notation.is_move(line)
   claim if succeeds { notation.is_written_as(result, line) }
 
   (name, some(letters)) = line.cut(':') else fail Problem.no_colon
-  if letters.has(':') { fail Problem.extra_colon }
   if name.is_blank() { fail Problem.no_name }
   steps = mat.decode(letters) catch mistake { fail Problem.bad_step(mistake) }
   if steps.is_empty() { fail Problem.no_steps }

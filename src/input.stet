@@ -43,8 +43,7 @@ pub fn read_book(path: Path) -> List<Move> {
   reader = io.reader(path)
   source = copy reader.name
   bytes = reader.read_all()
-  text = bytes.utf8() else fail Invalid { source, message: "the book isn't UTF-8" }
-  book.parse(text) catch line { fail Invalid { source, message: line.message() } }
+  book.parse(bytes) catch line { fail Invalid { source, message: line.message() } }
 }
 
 // A stream of steps. Each piece is decoded into the same buffer, so a dance can be any length.

@@ -57,7 +57,7 @@ test "a mistake is reported with its place, and nothing is scored" with scenario
     write_file("bad", "A: q\nB:\n")
     expect run_command("judge bad dance") == refusal(1, "bad: line 2: the move has no steps")
     write_file("bad", [0xff])
-    expect run_command("judge bad dance") == refusal(1, "bad: the book isn't UTF-8")
+    expect run_command("judge bad dance") == refusal(1, "bad: line 1: the book isn't UTF-8")
     expect run_command("judge book lost") == refusal(2, "lost: no such file or folder")
     expect run_command("judge book --top -1").exit_code == 2
   })
