@@ -89,13 +89,18 @@ times the rows that it needs.
   that lands one.
 - src/judging.stet gives each core stretches of the dance, and src/tally.stet joins them up.
 - src/spotting.stet has the cores make `spot`'s lines with src/listing.stet, and prints them in order.
-- src/matching.stet says what it means to land a move, for the claims. src/proofs/ has their lemmas.
+- src/matching.stet says what it means to land a move, and src/notation.stet what a book's text means,
+  for the claims. src/proofs/ has their lemmas.
 
 ## What's proved, and what's tested
 
 These are proved for every book and dance, for the calls that return. Nothing is proved about panics,
 or that a call ends.
 
+- **Reading a book.** Each line that isn't blank or a comment becomes exactly one move, in order, with
+  that line's steps and its name, trimmed and with any control characters replaced. Or else the book is
+  refused with the first bad line's number, and a book with no bad line never is. The problem given is
+  a second colon just if that line has one and isn't a comment.
 - **The automaton.** Each state stands for the longest run of recent steps that begins a move. Its
   chain holds exactly the moves that end there, longest first and then in the book's order. A book
   with under 2^32 steps in all is never refused for its size.
@@ -129,7 +134,8 @@ The proofs stop where the files, the cores and the printing begin. These are onl
   with its number and its place in the dance. So is marking the stretches that have a mistake, and
   which mistake `judge` reports.
 - Turning landings into `spot`'s lines, and counts into a scorecard.
-- Parsing a book, the made-up books and dancers, the timing's figures and verdict, and the speed.
+- Which other problem is given for a book's bad line, and the words of the message.
+- The made-up books and dancers, the timing's figures and verdict, and the speed.
 
 Both commands are compared from end to end with trying every move at every position, on generated
 books and dances, after like and unlike rehearsals. A Python judge also checks every line and every

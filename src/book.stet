@@ -29,8 +29,21 @@ pub fn BadLine.message(self) -> Text {
 }
 
 pub fn parse(book: [u8]) -> List<Move> {
+  spec lines = notation.lines_of(notation.unmarked(book))
+  claim if succeeds { notation.is_book_of(result, lines) }
+  claim if fails BadLine(bad) { notation.is_first_bad_line(bad, lines) }
+
+  parse_lines(split_lines(skip_marks(book)))
+}
+
+fn parse_lines(lines: [[u8]]) -> List<Move> {
+  claim if succeeds { notation.is_book_of(result, lines) }
+  claim if fails BadLine(bad) { notation.is_first_bad_line(bad, lines) }
+
   var moves = List<Move>()
-  for index, line in split_lines(skip_marks(book)) {
+  for index, line in lines {
+    invariant notation.is_book_of(moves, lines[..index])
+
     parsed = parse_line(line) catch found {
       // A second colon is never a step, so such a line ends up here, whatever else is wrong with
       // it.
@@ -52,8 +65,12 @@ fn skip_marks(book: [u8]) -> [u8] {
 
 // A line ends with LF, CR LF or a lone CR. The prelude's `lines` only knows the first two.
 fn split_lines(text: [u8]) -> List<[u8]> {
+  claim result == notation.lines_of(text)
+
   var lines = List<[u8]>(), rest = text
   while not rest.is_empty() {
+    invariant lines + notation.lines_of(rest) == notation.lines_of(text)
+
     (line, after) = rest.cut_in(line_breaks)
     lines.push(line)
     rest = rest[line.size..].strip_prefix("\r\n") else after else break
@@ -64,6 +81,10 @@ fn split_lines(text: [u8]) -> List<[u8]> {
 
 // Returns none for a blank line or a comment.
 fn parse_line(line: [u8]) -> Move? {
+  claim succeeds == notation.is_good(line)
+  claim if succeeds { (result is none) == notation.is_skipped(line) }
+  claim if succeeds and result is some(move) { notation.is_written_as(move, line) }
+
   text = line.utf8() else fail Problem.not_utf8
   if text.is_blank() or is_comment(line) { none } else { parse_move(text) }
 }

@@ -1,9 +1,31 @@
 // What a book's text means, for the claims about reading one. None of this is built.
-import ./book { Move }
+import ./book { BadLine, Move }
 import ./mat
+
+// The book without the one or two byte order marks that it may begin with.
+pub spec fn unmarked(text: [u8]) -> [u8] {
+  if text.starts_with("\u{feff}\u{feff}") { return text[6..] }
+  if text.starts_with("\u{feff}") { text[3..] } else { text }
+}
+
+// A line ends at its first LF or CR, and CR LF is one line ending.
+pub spec fn lines_of(text: [u8]) -> [[u8]] {
+  decreases text.size
+
+  if text.size == 0 { return [] }
+  end = text.find_where(byte => byte == '\n' or byte == '\r') else return [text]
+  ending_size = if text[end] == '\r' and text.get(end + 1) == '\n' { 2 } else { 1 }
+  [text[..end]] + lines_of(text[end + ending_size..])
+}
 
 pub spec fn is_blank(text: [u8]) -> Bool {
   every c in utf8_chars(text) { is_blank_char(c) }
+}
+
+spec fn is_comment(line: [u8]) -> Bool { line.trim().first() == '#' }
+
+pub spec fn is_skipped(line: [u8]) -> Bool {
+  is_utf8(line) and (is_blank(line) or is_comment(line))
 }
 
 // Whether the line is a name, a colon and steps. Only steps and white space may follow the first
@@ -26,4 +48,22 @@ pub spec fn is_written_as(move: Move, line: [u8]) -> Bool {
 
 spec fn shown(c: Char) -> Char {
   if c.is_unsafe_to_print() { '\u{fffd}' } else { c }
+}
+
+pub spec fn is_good(line: [u8]) -> Bool { is_skipped(line) or is_move(line) }
+
+// Whether no line is bad, and those that aren't skipped are these moves, one each and in order.
+pub spec fn is_book_of(moves: [Move], lines: [[u8]]) -> Bool {
+  kept = lines.filter(line => not is_skipped(line))
+  (every line in lines { is_good(line) })
+    and moves.size == kept.size
+    and every at in 0..moves.size { is_written_as(moves[at], kept[at]) }
+}
+
+// Whether this is the first bad line, and its problem is a second colon just if it has one.
+pub spec fn is_first_bad_line(bad: BadLine, lines: [[u8]]) -> Bool {
+  line = lines.get(bad.line_number - 1) else return false
+  not is_good(line)
+    and (every earlier in lines[..bad.line_number - 1] { is_good(earlier) })
+    and (bad.problem is :extra_colon) == (not is_comment(line) and line.count_of(':') > 1)
 }
