@@ -101,6 +101,8 @@ or that a call ends.
   that line's steps and its name, trimmed and with any control characters replaced. Or else the book is
   refused with the first bad line's number, and a book with no bad line never is. The problem given is
   a second colon just if that line has one and isn't a comment.
+- **A book's line endings.** It gives the same moves, or the same mistake on the same line, whether
+  it's saved with LF, CR LF or CR (`endings_make_no_difference` in src/book.stet).
 - **The automaton.** Each state stands for the longest run of recent steps that begins a move. Its
   chain holds exactly the moves that end there, longest first and then in the book's order. A book
   with under 2^32 steps in all is never refused for its size.

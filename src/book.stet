@@ -2,6 +2,8 @@
 //
 //     # Blank lines, and lines that start with #, are skipped.
 //     Box Step: qeda
+part proofs/book
+
 import printf
 import ./mat { Pad }
 import ./notation
@@ -34,6 +36,25 @@ pub fn parse(book: [u8]) -> List<Move> {
   claim if fails BadLine(bad) { notation.is_first_bad_line(bad, lines) }
 
   parse_lines(split_lines(skip_marks(book)))
+}
+
+// A book that's saved with any line ending reads as its copy with LF does.
+pub proof fn endings_make_no_difference(
+  book: [u8],
+  with_lf: [u8],
+  lines: [[u8]],
+  last: [u8],
+  ending: [u8],
+) {
+  require notation.are_lines(lines, last), notation.is_ending(ending)
+  require book == notation.saved(lines, last, ending), with_lf == notation.saved(lines, last, "\n")
+  claim if parse(with_lf) returns moves { parse(book) == moves }
+  claim if parse(with_lf) fails bad { parse(book) fails other and other == bad }
+
+  if lines.size > 0 {
+    keeps_unmarked_lines(lines, last, ending)
+    keeps_unmarked_lines(lines, last, "\n")
+  }
 }
 
 fn parse_lines(lines: [[u8]]) -> List<Move> {

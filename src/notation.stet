@@ -18,6 +18,22 @@ pub spec fn lines_of(text: [u8]) -> [[u8]] {
   [text[..end]] + lines_of(text[end + ending_size..])
 }
 
+pub spec fn is_ending(text: [u8]) -> Bool { text == "\n" or text == "\r\n" or text == "\r" }
+
+pub spec fn is_one_line(text: [u8]) -> Bool {
+  every byte in text { byte != '\n' and byte != '\r' }
+}
+
+pub spec fn are_lines(lines: [[u8]], last: [u8]) -> Bool {
+  is_one_line(last) and every line in lines { is_one_line(line) }
+}
+
+// A file that has this ending after each of the lines, and then `last`, which may be empty.
+pub spec fn saved(lines: [[u8]], last: [u8], ending: [u8]) -> [u8] {
+  line = lines.first() else return last
+  line + ending + saved(lines[1..], last, ending)
+}
+
 pub spec fn is_blank(text: [u8]) -> Bool {
   every c in utf8_chars(text) { is_blank_char(c) }
 }
