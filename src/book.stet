@@ -63,11 +63,11 @@ fn parse_lines(lines: [[u8]]) -> List<Move> {
 
   var moves = List<Move>()
   for index, line in lines {
+    // The lines so far are good, and each that isn't skipped has become its move.
     invariant notation.is_book_of(moves, lines[..index])
 
     parsed = parse_line(line) catch found {
-      // A second colon is never a step, so such a line ends up here, whatever else is wrong with
-      // it.
+      // A colon isn't a step, so a move with two always fails. That outranks any other problem.
       problem: Problem = if has_extra_colon(line) { :extra_colon } else { found }
       fail BadLine { line_number: index + 1, problem }
     }
