@@ -3,7 +3,8 @@
 ## Open questions
 SPEC.md leaves the mat, the moves, the dancers and the scoring to the builder, and gives no format for a book.
 
-- Should a book that isn't UTF-8 be refused with a line's number? It is, as in `line 3: the book isn't UTF-8`, and a mistake on an earlier line is reported in its place. The owner asked both for rule 7 and for no change to books without a lone CR or a second colon, and this message had no number. Rule 7 was put first. The exit code is 1 either way.
+- May a contest's log begin with a byte order mark, as a book may? It's refused as a mistake on line 1, since a dance can't hold one, and the ticket only has a log's lines end and be numbered as a book's are.
+- Are two dancers the same if their names differ only in control characters, which are all shown as U+FFFD? They aren't. Names are compared as they were written, once trimmed, so two lines of a ranking can show the same name.
 
 ## Rules that must always hold
 1. I get credit for every move I land, even one that overlaps another or is tucked inside it, and for no move that I didn't land. The moves spotted are exactly those found by trying every move at every position.
@@ -13,23 +14,30 @@ SPEC.md leaves the mat, the moves, the dancers and the scoring to the builder, a
 5. The timing says what was measured, even when renumbering made no difference or made things slower.
 6. My book gives the same moves, or the same mistake on the same line, whether it's saved with LF, CR LF or CR.
 7. Each line of my book that isn't blank or a comment becomes exactly one move, with the name and steps that I wrote, or else the book is refused with the first bad line's number.
+8. My turn in a contest scores exactly what `judge` gives those steps alone, with the same `--repeats`. Nothing carries over from any other turn, even my own.
+9. My place is one more than the number of dancers who beat me, and every turn is listed once, under its own dancer.
+10. A log gives the same ranking, or the same mistake, whether it arrives in pieces or all at once, and after any rehearsal.
+11. Against twenty thousand moves, a contest of 100,000 turns of 400 steps takes seconds at most, and so does one turn of 50 million steps. Its memory may grow with the number of turns, but not with their steps.
 
 ## Other rules
-- A book is UTF-8, even in its comments, and may begin with a byte order mark. Its blank lines, and lines that start with #, are skipped.
-- LF, CR LF and a lone CR each count as one line ending when a book's lines are numbered.
+- A book is UTF-8, even in its comments, or it's refused with a line's number, as in `line 3: the book isn't UTF-8`. It may begin with a byte order mark. Its blank lines, and lines that start with #, are skipped.
+- LF, CR LF and a lone CR each count as one line ending when a book's or a log's lines are numbered.
 - Only a whole line can be a comment, and it may hold any number of colons. A name may have a # after its first character, and control characters in it are shown as U+FFFD.
 - A move's line with a second colon is reported as `more than one colon`, whatever else is wrong with it.
 - A move needs a name and at least one step. An empty book or dance is allowed, and scores 0.
 - Each line of a book is its own move, even if it repeats another's name or steps, and each gets credit.
 - Pads are lower-case letters. Any other character in a dance, apart from white space (a space, tab, LF, CR or form feed), is a mistake: `judge` scores nothing, and `spot` stops after listing what was landed before it.
 - `spot` lists landings by their last step, then longest first, then in the book's order. It prints them as the steps arrive, and only renumbers if it's given `--rehearsal`.
-- A dance in a regular file is read up to the size that it had when it was opened. To follow a live mat, use a pipe.
+- A dance or a log in a regular file is read up to the size that it had when it was opened. To follow a live mat, use a pipe.
 - The scorecard lists the 10 moves that earned most, or `--top N`, with ties in the book's order. Its totals cover all the moves.
-- A name or a run of steps that's over 60 columns wide is printed whole on the scorecard, and pushes the rest of its own line to the right. It doesn't widen its column.
+- A name or a run of steps that's over 60 columns wide is printed whole on the scorecard or the ranking, and pushes the rest of its own line to the right. It doesn't widen its column.
 - Steps in a `--rehearsal` file earn nothing, and no move carries over from them into the dance. A dance's own opening is scored in full.
-- No two of the book, the rehearsal and the dance may be the same pipe, under any names. That's refused with exit code 2 before anything is read. They may share a file or a terminal.
+- A log has no comments, and an `@` after white space is a mistake. A dancer's name is trimmed of a dance's white space, and is blank if it has only Unicode spaces.
+- The message for a bad character in a log counts the steps on its own line, as a book's does. A line with several mistakes is reported for its first.
+- A contest's `--rehearsal` is a dance and not a log. Without one, `contest` doesn't renumber.
+- No two of the book, the rehearsal and the dance or log may be the same pipe, under any names. That's refused with exit code 2 before anything is read. They may share a file or a terminal.
 - The table is only timed on 10,000 steps or more. Renumbering is said to have helped or hurt only if it won or lost at least 10 of the 11 rounds.
 - The timing's cache lines are those of the transitions that the timed steps read. They describe the table's layout, so they change when it does.
 - A made-up book never repeats a name or a run of steps. The same options always give the same book or dance.
 - A book whose automaton needs more than 2^32 states is refused.
-- The exit code is 1 for a mistake in a book or a dance, and 2 for a wrong option or a file or stream that fails. Standard error is the exception: if the timing can't be written there, the code is still 0.
+- The exit code is 1 for a mistake in a book, a dance or a log, and 2 for a wrong option or a file or stream that fails. Standard error is the exception: if the timing can't be written there, the code is still 0.
