@@ -41,6 +41,10 @@ the next. It earns that every time it's landed, and each different move earns a 
 
     The dance is too short to time the table.
 
+With `--repeats N`, only each move's first N landings earn points, so looping one move doesn't pay.
+The points, the SCORE and the table's order follow that limit. "Moves landed" and the Landed column
+still count every landing, and the variety bonus is the same. N must be at least 1.
+
 ## At full size
 
 This makes up 20,000 moves, and has a simulated dancer rehearse and then perform.

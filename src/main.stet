@@ -14,7 +14,7 @@ import ./listing { Lister }
 import ./mat
 import ./recording { Clip, Recording }
 import ./rehearsal { Rehearsal }
-import ./scoring { Scorecard }
+import ./scoring { Limit, Scorecard }
 import ./spotting
 
 const steps_per_line = 80
@@ -34,6 +34,7 @@ data Judge {
   dance: cli.File?,      // the steps, which otherwise come from standard input
   rehearsal: cli.File?,  // the steps to lay the table out for, instead of the dance's opening
   top: Size = 10,        // how many of the best moves to list
+  repeats: Limit?,       // how many of each move's landings earn points, instead of all
 }
 
 data Spot {
@@ -115,7 +116,8 @@ fn judge(options: Judge) {
   (whole, timed) = (opening.clip(0, opening.size()), opening.clip(rehearsed, sample_size))
   Verdict { tally, timing } = judging.judge(before, after, whole, timed, dance, file)
   landings = by_row.count_landings(tally.visits)
-  io.with_stdout(add => add(Scorecard.new(moves, landings, tally.steps).text(options.top)))
+  card = Scorecard.new(moves, landings, tally.steps, options.repeats)
+  io.with_stdout(add => add(card.text(options.top)))
   io.print_error("\n" + timing)
 }
 

@@ -4,6 +4,7 @@ import ./book
 import ./plain
 
 const book_text = "# Three moves\nLong: qwqe\nInner: wq\nTap: qq\n"
+const classics = "Box Step: qeda\nSlide: ed\nDouble Tap: qq\n"
 const dance_text = "qq qw\nqe\n"
 
 const scorecard = """
@@ -38,6 +39,37 @@ test "judge scores a dance from a file or standard input" with scenarios {
     expect run_command("judge book dance") == judged(scorecard)
     expect run_command("judge book", input: dance_text) == judged(scorecard)
     expect run_command("judge book dance --top 1").stdout.ends_with("1       8\n")
+  })
+}
+
+test "only a move's first landings earn points, if repeats are limited" with scenarios {
+  card = """
+    Steps danced          14
+    Moves landed          12
+    Different moves   3 of 3
+    Points for moves      16
+    Variety bonus         30
+    SCORE                 46
+
+    Move        Steps  Worth  Landed  Points
+    Box Step    qeda       9       1       9
+    Double Tap  qq         2      10       4
+    Slide       ed         3       1       3
+
+    """
+
+  with_tool(() => {
+    write_file("book", classics)
+    expect run_command("judge book --repeats 2", input: "qqqqqqqqqq qeda\n") == judged(card)
+  })
+}
+
+test "a limit must be at least 1" with scenarios {
+  (command, option) = ("judge", "--repeats")
+  limit = each("0", "-1", "1.5")
+  with_tool(() => {
+    result = run_command("{command} book {option} {limit}")
+    expect result.exit_code == 2 and result.stdout == "" and result.stderr.contains(option)
   })
 }
 

@@ -9,6 +9,9 @@ const variety_points = 10
 // No column is wider than this, or one very long move would lengthen every other move's line.
 const widest_column = 60
 
+// How many of a move's landings earn points, or how many of a dancer's turns count.
+pub type Limit = Int where it >= 1
+
 // A move is worth a point for each step, and a point for each row and column that the feet cross.
 pub fn worth(steps: [Pad]) -> Int {
   claim steps.size <= result <= 4 * steps.size
@@ -18,7 +21,13 @@ pub fn worth(steps: [Pad]) -> Int {
   points
 }
 
-// One step can land every move in the book, so products and totals may not fit in an Int.
+// Returns what a move of this worth earns, apart from the bonus. One step can land every move in
+// the book, so products and totals may not fit in an Int.
+pub fn points_for(move_worth: Int, landings: Int, repeats: Limit?) -> i128 {
+  paid = if repeats is some(limit) { min(landings, limit) } else { landings }
+  i128(paid) * move_worth
+}
+
 data Entry { move: read Move, landings: Int, points: i128 }
 
 pub type Scorecard {
@@ -28,13 +37,18 @@ pub type Scorecard {
   entries: List<Entry>,
 }
 
-pub fn Scorecard.new(moves: [Move], landings: [Int], steps: Int) -> Scorecard {
+pub fn Scorecard.new(
+  moves: [Move],
+  landings: [Int],
+  steps: Int,
+  repeats: Limit? = none,
+) -> Scorecard {
   require landings.size == moves.size
 
   var entries = List<Entry>()
   for id, count in landings {
     if count == 0 { continue }
-    points = i128(count) * worth(moves[id].steps)
+    points = points_for(worth(moves[id].steps), count, repeats)
     entries.push(Entry { move: moves[id], landings: count, points })
   }
 

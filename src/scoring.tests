@@ -30,6 +30,17 @@ test "moves that aren't listed still count" {
   expect card.text(1).starts_with(card.text(0)) and card.text(0).ends_with(" 27\n")
 }
 
+test "a limit on repeats that no move passes changes nothing" {
+  moves = book.parse("Tap: qq\nLeap: qd")
+  expect Scorecard.new(moves, [7, 2], 12, each(7, 8, Int.max_value())).text(10)
+    == Scorecard.new(moves, [7, 2], 12).text(10)
+}
+
+test "moves that a limit on repeats makes level are listed in the book's order" {
+  card = Scorecard.new(book.parse("Rare: ww\nCommon: qq"), [3, 50], 60, 3).text(1)
+  expect card.ends_with("\nRare  ww         2       3       6\n")
+}
+
 test "a score can be larger than an Int" {
   most = Int.max_value()
   expect Scorecard.new(book.parse("A: qq\nB: q"), [most, most], most)
