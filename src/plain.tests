@@ -2,6 +2,7 @@
 import random
 import ./book { Move }
 import ./mat { Pad }
+import ./scoring
 
 // `end` is the number of steps that had been danced when the move was landed.
 pub data Landing { end: Int, move: Int }
@@ -25,6 +26,18 @@ pub fn landings(moves: [Move], steps: [Pad]) -> List<Landing> {
 pub fn counts(moves: [Move], steps: [Pad]) -> List<Int> {
   found = landings(moves, steps)
   List.filled_by(moves.size, id => found.count(landing => landing.move == id))
+}
+
+// Scores a dance one landing at a time.
+pub fn score(moves: [Move], steps: [Pad], repeats: Int?) -> i128 {
+  var total: i128 = 0, earlier = moves.map(_ => 0)
+  for Landing { move, .. } in landings(moves, steps) {
+    if earlier[move] == 0 { total += 10 }
+    if earlier[move] < (repeats else steps.size) { total += scoring.worth(moves[move].steps) }
+    earlier[move] += 1
+  }
+
+  total
 }
 
 // Returns what `spot` prints, for steps that come after `steps_before` others that land nothing.

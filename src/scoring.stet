@@ -4,7 +4,7 @@ import ./book { Move }
 import ./mat { Pad }
 
 // The bonus for each different move that was landed.
-const variety_points = 10
+pub const variety_points = 10
 
 // No column is wider than this, or one very long move would lengthen every other move's line.
 const widest_column = 60
