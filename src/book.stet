@@ -8,7 +8,7 @@ import printf
 import ./mat { Pad }
 import ./notation
 
-const line_breaks = ascii_set("\r\n")
+pub const line_breaks = ascii_set("\r\n")
 const byte_order_mark = "\u{feff}"
 
 pub type Steps = List<Pad> where it.size > 0

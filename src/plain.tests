@@ -1,8 +1,11 @@
 // The plain version that the tests compare with, and books and dances to compare on.
 import random
+import ./automaton { Automaton }
 import ./book { Move }
+import ./layout { Table }
 import ./mat { Pad }
-import ./scoring
+import ./referee { Referee }
+import ./scoring { Limit }
 
 // `end` is the number of steps that had been danced when the move was landed.
 pub data Landing { end: Int, move: Int }
@@ -49,6 +52,13 @@ pub fn listing(moves: [Move], steps: [Pad], steps_before: Int = 0) -> Text {
   }
 
   text
+}
+
+pub fn referee_for(moves: [Move], repeats: Limit?) -> Referee {
+  machine = Automaton.new(moves)
+  table = Table.new(machine)
+  chains = table.chains(machine.chains)
+  Referee.new(moves, table, chains, repeats)
 }
 
 pub data Sample { moves: List<Move>, steps: List<Pad> }

@@ -1,18 +1,10 @@
 import random
-import ./automaton { Automaton }
 import ./book
 import ./mat
 import ./plain
 
-pub fn referee_for(moves: [Move], repeats: Limit?) -> Referee {
-  machine = Automaton.new(moves)
-  table = Table.new(machine)
-  chains = table.chains(machine.chains)
-  Referee.new(moves, table, chains, repeats)
-}
-
 fn scores(book_text: Str, repeats: Limit?, turns: [Str]) -> List<i128> {
-  var referee = referee_for(book.parse(book_text), repeats)
+  var referee = plain.referee_for(book.parse(book_text), repeats)
   turns.map(turn => {
     referee.feed(mat.decode(turn))
     referee.end_turn()
@@ -33,7 +25,7 @@ test "each turn scores what trying every move at every position does" (seed: Int
   sample = plain.sample(seed)
   var rng = random.stream(seed, 1), left = sample.steps[..]
   repeats: Limit? = if rng.chance(0.3) { none } else { Limit(rng.between(1, 6)) }
-  var referee = referee_for(sample.moves, repeats)
+  var referee = plain.referee_for(sample.moves, repeats)
   while not left.is_empty() {
     turn = left.first_items(rng.below(if rng.chance(0.5) { 8 } else { 200 }))
     for piece in turn.chunks(rng.between(1, 50)) { referee.feed(piece) }
