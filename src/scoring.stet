@@ -1,13 +1,11 @@
 // Scores a dance from how often each move was landed. It never sees the table or a row's number.
 import unicode
 import ./book { Move }
+import ./columns { grouped, lined_up }
 import ./mat { Pad }
 
 // The bonus for each different move that was landed.
 pub const variety_points = 10
-
-// No column is wider than this, or one very long move would lengthen every other move's line.
-const widest_column = 60
 
 // How many of a move's landings earn points, or how many of a dancer's turns count.
 pub type Limit = Int where it >= 1
@@ -71,28 +69,6 @@ pub fn Scorecard.text(self, top: Size) -> Text {
   @totals() + "\n" + lined_up(rows, [:left, :left, :right, :right, :right])
 }
 
-// Like `unicode.format_table`, but a cell that's too wide for a column just runs on in its own row.
-fn lined_up(rows: [List<Text>], alignments: [unicode.Align]) -> Text {
-  var widths = alignments.map(_ => 0), text = ""
-  for row in rows {
-    for column, cell in row {
-      width = unicode.display_width(cell)
-      if width <= widest_column { widths[column] = max(widths[column], width) }
-    }
-  }
-
-  for row in rows {
-    cells = List.filled_by(row.size, column => match alignments[column] {
-      :left => unicode.pad_end(row[column], widths[column])
-      :right => unicode.pad_start(row[column], widths[column])
-    })
-
-    text.add(cells.join("  ") + "\n")
-  }
-
-  text
-}
-
 fn Scorecard.totals(self) -> Text {
   points = @entries.sum(entry => entry.points)
   bonus = i128(@entries.size) * variety_points
@@ -108,5 +84,3 @@ fn Scorecard.totals(self) -> Text {
     [:left, :right],
   )
 }
-
-fn grouped(number: i128) -> Text { number.text().with_commas() }
