@@ -1,7 +1,7 @@
 // Lays out the tables that are printed.
 import unicode
 
-// No column is wider than this, or one very long move would lengthen every other move's line.
+// No column is wider than this, or one very long cell would lengthen every other line.
 const widest_column = 60
 
 // Like `unicode.format_table`, but a cell that's too wide for a column just runs on in its own row.
@@ -16,6 +16,7 @@ pub fn lined_up(rows: [List<Text>], alignments: [unicode.Align]) -> Text {
 
   for row in rows {
     cells = List.filled_by(row.size, column => match alignments[column] {
+      :left if column == row.size - 1 => row[column]
       :left => unicode.pad_end(row[column], widths[column])
       :right => unicode.pad_start(row[column], widths[column])
     })
