@@ -1,7 +1,8 @@
 # Dance Mat Judge
 
 `dancemat` spots every named move in a stream of steps from a simulated dance mat, including moves
-that overlap or are tucked inside longer ones, and prints a scorecard.
+that overlap or are tucked inside longer ones, and prints a scorecard. It also ranks the dancers in a
+contest.
 
     stet build -o tmp/dancemat
     cd tmp
@@ -44,6 +45,31 @@ the next. It earns that every time it's landed, and each different move earns a 
 With `--repeats N`, only each move's first N landings earn points, so looping one move doesn't pay.
 The points, the SCORE and the table's order follow that limit. "Moves landed" and the Landed column
 still count every landing, and the variety bonus is the same. N must be at least 1.
+
+## Contests
+
+`contest BOOK [LOG]` ranks the dancers in a log, which otherwise comes from standard input. A line
+whose first character is `@` starts a turn, and the rest of it is the dancer's name. The turn's steps
+follow on any number of lines, which end as a book's do. Names are trimmed and then compared exactly,
+so `ann` isn't `Ann`.
+
+    $ printf '@Ann\nqq qe\nda\n@Bob\ned\n@Ann\nqq\n@Ann\nqeda\n' > log.txt
+    $ ./dancemat contest classics.txt log.txt --best 2
+    Place  Dancer  Total  Turns
+        1  Ann        78  46 (12) 32
+        2  Bob        13  13
+
+Each turn scores what `judge` would give its steps alone, with the same `--repeats N`. A dancer's
+total is the sum of their turns. With `--best K`, only their K highest count, and the others are in
+parentheses. Of equal turns, the earlier counts first. K must be at least 1. `--rehearsal PATH` lays
+the table out for a dance, and never changes the ranking.
+
+The higher total ranks first, and then the higher best single turn. Dancers who are still level share
+a place, as in 1, 2, 2, 4, and are listed in the order of their first turns.
+
+A step before the first turn, a name that's blank or isn't UTF-8, and any other character that a dance
+can't hold are mistakes. Then nobody is ranked, the exit code is 1, and the message gives the log's
+first bad line.
 
 ## At full size
 

@@ -1,7 +1,9 @@
-// Reads books and dances from files or standard input.
+// Reads books, dances and logs from files or standard input.
 import io
 import ./book { Move }
+import ./contest_log { LogReader, Turn }
 import ./mat { Pad }
+import ./referee { Referee }
 
 // A piece fits in the cache beside the table. A power of two would put all of a walk's lanes in the
 // same few sets of that cache.
@@ -12,20 +14,25 @@ pub data Invalid { source: Text, message: Text }
 
 // Two of a command's inputs are one pipe, so reading the first would leave nothing for the second.
 pub data SharedPipe { first: Role, second: Role }
-pub type Role = book | rehearsal | dance
+pub type Role = book | rehearsal | dance | log
 
 pub fn SharedPipe.message(self) -> Text {
   "the {@first.name} and the {@second.name} are the same pipe, which can only be read once"
 }
 
-// With no path, the dance comes from standard input. A file or a terminal can be read twice.
-pub fn refuse_shared_pipe(book_path: Path, rehearsal_path: Path?, dance_path: Path?) {
+// With no path, the steps come from standard input. A file or a terminal can be read twice.
+pub fn refuse_shared_pipe(
+  book_path: Path,
+  rehearsal_path: Path?,
+  steps_path: Path?,
+  steps_role: Role = :dance,
+) {
   var pipes = List<(Role, io.Stat)>()
-  for role in Role.all {
+  for role in [Role.book, :rehearsal, steps_role] {
     path: Path = match role {
       :book => book_path
       :rehearsal => rehearsal_path else continue
-      :dance => dance_path else "/dev/stdin"
+      :dance | :log => steps_path else "/dev/stdin"
     }
 
     // A missing file is reported when it's opened.
@@ -44,6 +51,21 @@ pub fn read_book(path: Path) -> List<Move> {
   source = copy reader.name
   bytes = reader.read_all()
   book.parse(bytes) catch line { fail Invalid { source, message: line.message() } }
+}
+
+// Returns a log's turns, with the scores that the referee gives them.
+pub fn read_log(take reader: io.Reader, take referee: Referee) -> List<Turn> {
+  var log = LogReader.new(referee)
+  {
+    while reader.fill(1) > 0 {
+      log.feed(reader.buffered())
+      reader.skip(reader.buffered().size)
+    }
+
+    log.finish()
+  } catch contest_log.BadLine(line) {
+    fail Invalid { source: reader.name, message: line.message() }
+  }
 }
 
 // A stream of steps. Each piece is decoded into the same buffer, so a dance can be any length.

@@ -1,5 +1,5 @@
-// The command line of dancemat. It exits with 1 for a mistake in a book or a dance, and with 2 for
-// a wrong option or a file or stream that fails.
+// The command line of dancemat. It exits with 1 for a mistake in a book, a dance or a log, and with
+// 2 for a wrong option or a file or stream that fails.
 import cli
 import io
 import system
@@ -12,7 +12,9 @@ import ./judging { Verdict }
 import ./layout { Table }
 import ./listing { Lister }
 import ./mat
+import ./ranking
 import ./recording { Clip, Recording }
+import ./referee { Referee }
 import ./rehearsal { Rehearsal }
 import ./scoring { Limit, Scorecard }
 import ./spotting
@@ -24,10 +26,11 @@ const opening_size = 5_000_000
 
 // Spots and scores named moves in the steps from a dance mat.
 type Command =
-  | judge(Judge)    // print a dance's scorecard, and time the table
-  | spot(Spot)      // list each move that's landed, with its first and last step
-  | book(Invent)    // make up a book of moves
-  | dance(Perform)  // print the steps of a simulated dancer
+  | judge(Judge)      // print a dance's scorecard, and time the table
+  | spot(Spot)        // list each move that's landed, with its first and last step
+  | contest(Contest)  // rank the dancers in a log of turns
+  | book(Invent)      // make up a book of moves
+  | dance(Perform)    // print the steps of a simulated dancer
 
 data Judge {
   book: cli.File,        // the moves, one on each line, as in "Box Step: qeda"
@@ -41,6 +44,16 @@ data Spot {
   book: cli.File,        // the moves, one on each line, as in "Box Step: qeda"
   dance: cli.File?,      // the steps, which otherwise come from standard input
   rehearsal: cli.File?,  // the steps to lay the table out for
+}
+
+data Contest {
+  book: cli.File,  // the moves, one on each line, as in "Box Step: qeda"
+  // the turns, each a line such as "@Ann" and then its steps, which otherwise come from standard
+  // input
+  log: cli.File?,
+  rehearsal: cli.File?,  // the steps to lay the table out for
+  repeats: Limit?,       // how many of each move's landings earn points in a turn, instead of all
+  best: Limit?,          // how many of each dancer's highest turns count, instead of all
 }
 
 data Invent {
@@ -59,6 +72,7 @@ data Perform {
 Command is cli.Cli
 Judge is cli.Cli { book as "BOOK", dance as "DANCE" }
 Spot is cli.Cli { book as "BOOK", dance as "DANCE" }
+Contest is cli.Cli { book as "BOOK", log as "LOG", best as "--best K" }
 Perform is cli.Cli { book as "BOOK", style as "--style" }
 
 // Once there's a table, the automaton's own transitions aren't needed.
@@ -130,6 +144,22 @@ fn spot(options: Spot) {
   spotting.spot(table, Lister.new(moves, table.chains(chains)), dance)
 }
 
+fn contest(options: Contest) {
+  input.refuse_shared_pipe(
+    options.book.path(),
+    options.rehearsal?.path(),
+    options.log?.path(),
+    :log,
+  )
+  moves = input.read_book(options.book.path())
+  (built, chains) = build(moves)
+  log = io.reader_or_stdin(options.log?.path())
+  table = if options.rehearsal is some(named) { rehearse(built, named.path()) } else { built }
+  by_row = table.chains(chains)
+  turns = input.read_log(log, Referee.new(moves, table, by_row, options.repeats))
+  io.with_stdout(add => add(ranking.text(ranking.rank(turns, options.best))))
+}
+
 fn invent(options: Invent) {
   io.with_stdout(add => {
     for move in choreographer.invent_book(options.moves, options.seed) { add(move.line()) }
@@ -156,6 +186,7 @@ fn run(command: Command) {
   match command {
     :judge(options) => judge(options)
     :spot(options) => spot(options)
+    :contest(options) => contest(options)
     :book(options) => invent(options)
     :dance(options) => perform(options)
   }
