@@ -151,7 +151,7 @@ fn contest(options: Contest) {
     options.log?.path(),
     :log,
   )
-  moves = input.read_book(options.book.path())
+  moves = referee.in_chain_order(input.read_book(options.book.path()))
   (built, chains) = build(moves)
   log = io.reader_or_stdin(options.log?.path())
   table = if options.rehearsal is some(named) { rehearse(built, named.path()) } else { built }

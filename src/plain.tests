@@ -54,7 +54,8 @@ pub fn listing(moves: [Move], steps: [Pad], steps_before: Int = 0) -> Text {
   text
 }
 
-pub fn referee_for(moves: [Move], repeats: Limit?) -> Referee {
+pub fn referee_for(unsorted: [Move], repeats: Limit?) -> Referee {
+  moves = referee.in_chain_order(unsorted)
   machine = Automaton.new(moves)
   table = Table.new(machine)
   chains = table.chains(machine.chains)

@@ -33,3 +33,20 @@ test "each turn scores what trying every move at every position does" (seed: Int
     left = left[turn.size..]
   }
 }
+
+test "long chains that meet anywhere score what trying every move does" (seed: Int) {
+  // The moves are parts of one routine, so they're nested deeply, and many are the same.
+  var rng = random.new(seed)
+  routine = plain.random_steps(edit rng, 40, rng.between(1, 3))
+  moves = List.filled_by(rng.below(150), _ => {
+    Move { name: "Part", steps: routine[rng.below(40)..].first_items(rng.between(1, 20)) }
+  })
+
+  repeats = Limit(rng.between(1, 20))
+  var referee = plain.referee_for(moves, repeats)
+  for _ in 0..5 {
+    turn = routine[rng.below(40)..].first_items(rng.below(40))
+    referee.feed(turn)
+    expect referee.end_turn() == plain.score(moves, turn, repeats)
+  }
+}
