@@ -11,6 +11,13 @@ grep -q '^SCORE  *45$' whole
 { printf q; sleep 0.2; printf qqw; sleep 0.2; printf qe; } | "$PROGRAM" judge book > pieces
 cmp whole pieces
 
+# These cut a name's letter, a CR LF and a move.
+printf '@Zo\303\253\r\nqqqwqe\r\n' | "$PROGRAM" contest book > whole
+grep -qx '    1  Zoë        45  45' whole
+{ printf '@Zo\303'; sleep 0.2; printf '\253\r'; sleep 0.2; printf '\nqqqw'; sleep 0.2; printf qe; } |
+  "$PROGRAM" contest book > pieces
+cmp whole pieces
+
 code=0
 echo qx | "$PROGRAM" judge book 2> error || code=$?
 [ "$code" = 1 ]

@@ -1,5 +1,5 @@
 #!/usr/bin/env python3
-"""Gives the book, the rehearsal and the dance to the built program in every mix of files and pipes.
+"""Gives the book, the rehearsal and the dance or log to the built program in every mix of files and pipes.
 
 The answer never depends on where they come from. A pipe can only be read once, so if two of them
 name the same one, however it's spelled, the program has to refuse.
@@ -11,7 +11,7 @@ import subprocess
 
 PROGRAM = os.environ["PROGRAM"]
 STEPS = "qqqwqe"
-TEXTS = {"book": "Long: qwqe\nInner: wq\nTap: qq\n", "rehearsal": STEPS, "dance": STEPS}
+TEXTS = {"book": "Long: qwqe\nInner: wq\nTap: qq\n", "rehearsal": STEPS, "dance": STEPS, "log": f"@Ann\n{STEPS}"}
 
 # The pipe that each name leads to. "file" stands for a regular file, and None for no argument.
 PIPES = {"/dev/stdin": "stdin", "/dev/fd/0": "stdin", "fifo": "fifo", "link": "fifo", "other": "other"}
@@ -19,12 +19,12 @@ NAMES = ["file", *PIPES]
 
 
 def pipe_of(role, name):
-    return "stdin" if (role, name) == ("dance", None) else PIPES.get(name)
+    return "stdin" if role in ("dance", "log") and name is None else PIPES.get(name)
 
 
 def run(command, names, **stdin):
     # A file can be read twice, so the rehearsal and the dance share one.
-    files = {"book": "book", "rehearsal": "steps", "dance": "steps"}
+    files = {"book": "book", "rehearsal": "steps", "dance": "steps", "log": "log"}
     arguments = [PROGRAM, command]
     for role, name in names.items():
         if name:
@@ -57,17 +57,22 @@ def check(command, names, answer):
     assert result == answer, f"{command} {names} gave {result}"
 
 
-for path, text in [("book", TEXTS["book"]), ("steps", STEPS)]:
+for path, text in [("book", TEXTS["book"]), ("steps", STEPS), ("log", TEXTS["log"])]:
     with open(path, "w") as file:
         file.write(text)
 os.symlink("fifo", "link")
 
-for command, landed in [("judge", "SCORE                 45\n"), ("spot", "3-6 Long\n")]:
-    answer = run(command, {"book": "file", "dance": "file"})
+for command, last, landed in [
+    ("judge", "dance", "SCORE                 45\n"),
+    ("spot", "dance", "3-6 Long\n"),
+    ("contest", "log", "Ann        45  45\n"),
+]:
+    answer = run(command, {"book": "file", last: "file"})
     assert answer[0] == 0 and landed in answer[1]
     for sources in itertools.product(NAMES, [None, *NAMES], [None, *NAMES]):
-        check(command, dict(zip(TEXTS, sources)), answer)
+        check(command, dict(zip(["book", "rehearsal", last], sources)), answer)
 
     # Standard input is only used up if it's a pipe.
     with open("steps") as file:
-        assert run(command, {"book": "file", "rehearsal": "/dev/stdin"}, stdin=file) == answer
+        names = {"book": "file", "rehearsal": "/dev/stdin", last: "file" if last == "log" else None}
+        assert run(command, names, stdin=file) == answer
