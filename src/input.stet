@@ -55,9 +55,13 @@ pub fn read_book(path: Path) -> List<Move> {
 
 // Returns a log's turns, with the scores that the referee gives them.
 pub fn read_log(take reader: io.Reader, take referee: Referee) -> List<Turn> {
+  proved require referee.danced.size == 0
+
   var log = LogReader.new(referee)
   {
     while reader.fill(1) > 0 {
+      invariant log.is_exact()
+
       log.feed(reader.buffered())
       reader.skip(reader.buffered().size)
     }
