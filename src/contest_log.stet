@@ -82,7 +82,6 @@ pub fn LogReader.feed(edit self, text: [u8]) {
     end = rest.find_in(line_breaks) else rest.size
     prove end == 0 or (rest[0] != '\r' and notation.is_one_line(rest[..end]))
     if end > 0 {
-      proof line_grows(@log, @ended, @open, @is_after_cr, rest[..end])
       proof stays_bad(@log + rest[..end], @ended, @open + rest[..end], old @log + text)
       @extend_line(rest[..end])
     } else if not (@is_after_cr and rest[0] == '\n') {
@@ -93,8 +92,6 @@ pub fn LogReader.feed(edit self, text: [u8]) {
       proof skips_lf(@log, @ended, @open)
     }
 
-    prove @follows_lines()
-    prove end > 0 or rest[..1] == [rest[0]]
     @is_after_cr = rest[0] == '\r'
     @log = proof_only(@log + rest[..max(end, 1)])
     rest = rest[max(end, 1)..]
@@ -169,18 +166,12 @@ fn LogReader.take_steps(edit self, part: [u8], earlier: Int) -> Int {
   }
 
   spec end = part.find_where(byte => mat.is_mistake(byte)) else part.size
-  prove is_dance(part[..end])
-    and @buffer[..count] == mat.spelled(part[..end])
-    and stray == part.get(end)
   proof mat.pieces_spell_the_same(@open, part[..end])
   prove line[..@open.size + end] == @open + part[..end]
-  prove is_dance(line[..@open.size + end])
-    and mat.spelled(line[..@open.size + end]).size == earlier + count
 
   // Whichever mistake comes first is reported, so that it doesn't matter where the line was cut.
   if count > 0 and @dancer is none { fail @bad_line(:no_turn) }
   if stray is some(byte) {
-    prove line[@open.size + end] == byte
     fail @bad_line(:bad_step(mat.NotAPad { byte, steps_before: earlier + count }))
   }
 

@@ -60,8 +60,6 @@ pub fn read_log(take reader: io.Reader, take referee: Referee) -> List<Turn> {
   var log = LogReader.new(referee)
   {
     while reader.fill(1) > 0 {
-      invariant log.is_exact()
-
       log.feed(reader.buffered())
       reader.skip(reader.buffered().size)
     }

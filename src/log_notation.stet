@@ -86,11 +86,4 @@ pub spec fn is_bound_to_be_first(bad: BadLine, start: [u8]) -> Bool {
 pub proof fn good_lines_have_no_problem(line: [u8], follows_turn: Bool, problem: Problem) {
   require is_good(line, follows_turn)
   claim not has_problem(line, follows_turn, problem)
-
-  prove every end in 0..line.size + 1 {
-    mat.spelled(line[..end]).size <= mat.spelled(line).size
-  } by {
-    mat.pieces_spell_the_same(line[..end], line[end..])
-    prove line[..end] + line[end..] == line
-  }
 }

@@ -103,9 +103,6 @@ fn Card.new(dancer: Str, take scores: List<i128>, best: Limit?) -> Card {
   is_counted = choose_best(scores, best else scores.size)
   var total: i128 = 0
   for at, score in scores {
-    invariant total
-      == range_list(0, at).sum(done => if is_counted[done] { scores[done] } else { 0 })
-
     if is_counted[at] { total += score }
   }
 
@@ -119,18 +116,11 @@ fn choose_best(scores: [i128], count: Int) -> List<Bool> {
   claim every at in 0..scores.size { result[at] == (turns_before(scores, at) < count) }
 
   var order = List.filled_by(scores.size, at => at), is_chosen = List.filled(scores.size, false)
-  spec unsorted = order
   order.sort_by(at => (-scores[at], at))
-  prove unsorted == range_list(0, scores.size)
-  prove is_permutation(order, range_list(0, scores.size))
   prove every place in 0..order.size {
     0 <= order[place] < scores.size and turns_before(scores, order[place]) == place
   } by {
     place_is_turns_before(scores, order, place)
-  }
-
-  prove every at in 0..scores.size {
-    any place in 0..order.size { order[place] == at }
   }
 
   for place, at in order {
@@ -163,7 +153,6 @@ fn give_places(take cards: List<Card>) -> List<Standing> {
         and standings[done].place == 1 + beaten_by(given, given[done])
     }
 
-    proof follows_the_card_above(given, at)
     place = if standings.last() is some(above) and not above.card.beats(card) {
       above.place
     } else {

@@ -121,9 +121,9 @@ fn link_up(moves: [Move], chains: Chains) -> List<Link> {
 pub fn Referee.feed(edit self, steps: [Pad]) {
   claim @danced == old @danced + steps and @moves == old @moves and @repeats == old @repeats
 
-  for at, pad in steps {
-    invariant @danced == old @danced + steps[..at] and @row == @table.walked(@table.start, @danced)
-    invariant are_marked(@counts, @marks) and are_counted(@moves, @counts, @danced)
+  for pad in steps {
+    // A move has been landed as often as the counts of the chains that hold it add up to.
+    invariant are_counted(@moves, @counts, @danced)
 
     @row = @table.next(@row, pad)
     proof counts_a_step(@table, @chains, @counts, @danced, pad)
@@ -168,7 +168,6 @@ pub fn Referee.end_turn(edit self) -> i128 {
     move = stop
   }
 
-  proof nothing_is_counted(@moves, @counts)
   @row = @table.start
   @danced = proof_only([])
   score
@@ -181,9 +180,6 @@ fn follow(links: [Link], from: Size, stop: Size, moves: ProofOnly<List<Move>>) -
 
   var at = from
   while at < stop {
-    invariant at <= moves.size and hold_the_same(moves, from, at, stop)
-
-    prove is_link(moves, at, links[at])
     at = if links[at].leap <= stop { links[at].leap } else { links[at].next }
   }
 

@@ -36,13 +36,7 @@ pub fn worth(steps: [Pad]) -> Int {
   claim result == worth_of(steps)
 
   var points = steps.size
-  for at in 1..steps.size {
-    invariant points
-      == steps.size + range_list(1, at).sum(to => mat.distance(steps[to - 1], steps[to]))
-
-    points += mat.distance(steps[at - 1], steps[at])
-  }
-
+  for at in 1..steps.size { points += mat.distance(steps[at - 1], steps[at]) }
   points
 }
 

@@ -1,7 +1,7 @@
 // Why a book has the same lines whichever line ending it's saved with.
 part of book
 
-pub proof fn ends_a_line(line: [u8], ending: [u8], rest: [u8]) {
+proof fn ends_a_line(line: [u8], ending: [u8], rest: [u8]) {
   require notation.is_one_line(line), notation.is_ending(ending)
   require not (ending == "\r" and rest.first() == '\n')
   claim notation.lines_of(line + ending + rest) == [line] + notation.lines_of(rest)

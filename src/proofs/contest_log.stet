@@ -62,23 +62,8 @@ proof fn lines_join(closed: [u8], later: [u8]) {
     == lines_of(closed) + lines_of(unpaired(later, closed.last() == '\r'))
 
   if closed.find_where(byte => byte == '\n' or byte == '\r') is some(end) {
-    line = closed[..end]
-    if end == closed.size - 1 and closed[end] == '\r' and later.first() == '\n' {
-      book.ends_a_line(line, "\r", [])
-      book.ends_a_line(line, "\r\n", later[1..])
-      prove closed == line + "\r".bytes + []
-      prove closed + later == line + "\r\n".bytes + later[1..]
-    } else {
-      after = end + if closed[end] == '\r' and closed.get(end + 1) == '\n' { 2 } else { 1 }
-      (ending, rest) = (closed[end..after], closed[after..])
-      prove notation.is_ending(ending)
-      book.ends_a_line(line, ending, rest)
-      book.ends_a_line(line, ending, rest + later)
-      prove closed == line + ending + rest
-      prove closed + later == line + ending + (rest + later)
-      lines_join(rest, later)
-      prove unpaired(later, closed.last() == '\r') == unpaired(later, rest.last() == '\r')
-    }
+    after = end + if closed[end] == '\r' and closed.get(end + 1) == '\n' { 2 } else { 1 }
+    lines_join(closed[after..], later)
   }
 }
 
@@ -90,15 +75,6 @@ proof fn goes_on(log: [u8], ended: [[u8]], open: [u8], is_after_cr: Bool, later:
 
   closed = log[..log.size - open.size]
   lines_join(closed, open + later)
-  prove log + later == closed + (open + later)
-  prove unpaired(open + later, closed.last() == '\r') == open + unpaired(later, is_after_cr)
-}
-
-proof fn line_grows(log: [u8], ended: [[u8]], open: [u8], is_after_cr: Bool, part: [u8]) {
-  require is_split(log, ended, open, is_after_cr), part.size > 0, notation.is_one_line(part)
-  claim is_split(log + part, ended, open + part, false)
-
-  prove (log + part)[..log.size - open.size] == log[..log.size - open.size]
 }
 
 proof fn line_ends(log: [u8], ended: [[u8]], open: [u8], is_after_cr: Bool, byte: u8) {
@@ -107,8 +83,6 @@ proof fn line_ends(log: [u8], ended: [[u8]], open: [u8], is_after_cr: Bool, byte
   claim is_split(log + [byte], ended + [open], [], byte == '\r')
 
   goes_on(log, ended, open, is_after_cr, [byte])
-  book.ends_a_line(open, [byte], [])
-  prove lines_of(log + [byte]) == ended + [open]
 }
 
 proof fn skips_lf(log: [u8], ended: [[u8]], open: [u8]) {
@@ -116,7 +90,6 @@ proof fn skips_lf(log: [u8], ended: [[u8]], open: [u8]) {
   claim is_split(log + ['\n'], ended, open, false)
 
   goes_on(log, ended, open, true, ['\n'])
-  prove lines_of(log + ['\n']) == ended
 }
 
 // The last line needs no ending, and an empty one means nothing.
@@ -126,8 +99,6 @@ proof fn log_ends(log: [u8], ended: [[u8]], open: [u8], is_after_cr: Bool) {
   claim turns_in(lines_of(log)) == turns_in(ended + [open])
 
   goes_on(log, ended, open, is_after_cr, [])
-
-  one_more_line(ended, open)
 }
 
 proof fn one_more_line(ended: [[u8]], line: [u8]) {
@@ -143,8 +114,6 @@ proof fn one_more_line(ended: [[u8]], line: [u8]) {
   } else {
     after.size == 0
   }
-
-  prove (ended + [line])[..ended.size] == ended
 }
 
 proof fn keeps_problem(start: [u8], line: [u8], follows_turn: Bool, problem: Problem) {
@@ -152,8 +121,6 @@ proof fn keeps_problem(start: [u8], line: [u8], follows_turn: Bool, problem: Pro
     not starts_turn(start),
     start.is_prefix_of(line)
   claim has_problem(line, follows_turn, problem)
-
-  prove every end in 0..start.size + 1 { line[..end] == start[..end] }
 }
 
 proof fn stays_bad(log: [u8], ended: [[u8]], open: [u8], longer: [u8]) {
@@ -163,11 +130,8 @@ proof fn stays_bad(log: [u8], ended: [[u8]], open: [u8], longer: [u8]) {
   } by {
     prove every later: List<u8> { is_first_bad_line(bad, lines_of(longer + later)) } by {
       rest = longer[log.size..] + later
-      prove longer + later == log + rest
       goes_on(log, ended, open, false, rest)
-      prove lines_of(open + rest).size > 0 and open.is_prefix_of(lines_of(open + rest)[0])
       keeps_problem(open, lines_of(open + rest)[0], turns_in(ended).size > 0, bad.problem)
-      prove lines_of(log + rest)[..ended.size] == ended
     }
   }
 }
@@ -179,9 +143,7 @@ proof fn has_ended_bad(log: [u8], ended: [[u8]], line: [u8], is_after_cr: Bool, 
   } by {
     prove every later: List<u8> { is_first_bad_line(bad, lines_of(longer + later)) } by {
       rest = longer[log.size..] + later
-      prove longer + later == log + rest
       goes_on(log, ended + [line], [], is_after_cr, rest)
-      prove lines_of(log + rest)[..ended.size] == ended
     }
   }
 }

@@ -78,25 +78,12 @@ proof fn ending_sorts_first(steps: [Pad], move: Move) {
   claim if lands(steps, move) and move.steps.size < steps.size {
     move.steps.reversed() < steps.reversed()
   }
-
-  if lands(steps, move) { prove move.steps.reversed().is_prefix_of(steps.reversed()) }
-}
-
-// Of two moves that end together, the longer lands the shorter, and all that the shorter lands.
-proof fn endings_nest(steps: [Pad], long: Move, short: Move) {
-  require lands(steps, long)
-  claim lands(long.steps, short) == (lands(steps, short) and short.steps.size <= long.steps.size)
 }
 
 proof fn first_holds_all(moves: [Move], steps: [Pad], first: Size) {
   require is_in_chain_order(moves), is_first_landed(moves, steps, first)
   claim first < moves.size
     and every id in 0..moves.size { holds(moves, first, id) == lands(steps, moves[id]) }
-
-  prove first < moves.size and lands(steps, moves[first])
-  prove every id in 0..moves.size { holds(moves, first, id) == lands(steps, moves[id]) } by {
-    endings_nest(steps, moves[first], moves[id])
-  }
 }
 
 proof fn next_holds_the_rest(moves: [Move], move: Int, link: Size?) {
@@ -105,12 +92,6 @@ proof fn next_holds_the_rest(moves: [Move], move: Int, link: Size?) {
   spec next = link else moves.size
   claim 0 <= move < next <= moves.size and hold_the_same(moves, move, next, move + 1)
   claim holds(moves, move, move)
-
-  prove 0 <= move < next <= moves.size
-  prove every id in move + 1..moves.size { holds(moves, move, id) == holds(moves, next, id) } by {
-    endings_nest(moves[move].steps, moves[move], moves[id])
-    if next < moves.size { endings_nest(moves[move].steps, moves[next], moves[id]) }
-  }
 }
 
 proof fn same_sums(moves: [Move], a: Int, b: Int, from: Int) {
@@ -143,10 +124,6 @@ proof fn has_no_credit(moves: [Move], counts: [Int], id: Int, heads: Int) {
 proof fn nothing_is_counted(moves: [Move], counts: [Int]) {
   require counts.size == moves.size, every count in counts { count == 0 }
   claim are_counted(moves, counts, [])
-
-  prove every id in 0..moves.size { credit(moves, counts, id, counts.size) == 0 } by {
-    has_no_credit(moves, counts, id, counts.size)
-  }
 }
 
 proof fn counts_a_step(table: Table, chains: Chains, counts: [Int], earlier: [Pad], pad: Pad) {
@@ -169,10 +146,6 @@ proof fn counts_a_step(table: Table, chains: Chains, counts: [Int], earlier: [Pa
       == times_landed(earlier, moves[id]) + Int(lands(dance, moves[id]))
   } by {
     matching.one_more_step(dance, moves[id])
-  }
-
-  if row < chains.first.size {
-    prove is_first_landed(moves, table.run(row), chains.first[row])
   }
 
   if row < chains.first.size and chains.first[row] is some(move) {
@@ -266,8 +239,5 @@ proof fn scores_at_once(
 
   if from < stop {
     scores_at_once(moves, dance, repeats, head, from + 1, stop, landings)
-    prove score_before(moves, dance, repeats, from + 1)
-      == score_before(moves, dance, repeats, from)
-        + earned(moves[from], times_landed(dance, moves[from]), repeats)
   }
 }
