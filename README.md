@@ -109,6 +109,15 @@ Some books are slower. One of over about 390,000 states needs a table twice as w
 move of over about 6,000 steps is walked a step at a time. One whose moves use a single pad takes six
 times the rows that it needs.
 
+`contest` uses one core, and takes a step at a time. Its memory grows with the turns, but not with
+their steps.
+
+| With 20,000 moves | Time | Memory |
+|-|-|-|
+| 100,000 turns of 400 steps | 1.5 to 2 s | 24 MB, or 50 MB if each has its own dancer |
+| The same, if the moves are nested so that every turn lands them all | up to 5 s | up to 32 MB |
+| One turn of 50 million steps | 1 to 1.5 s | 13 MB |
+
 ## How it works
 
 - src/automaton.stet builds an Aho-Corasick automaton from the book.
@@ -119,12 +128,14 @@ times the rows that it needs.
   that lands one.
 - src/judging.stet gives each core stretches of the dance, and src/tally.stet joins them up.
 - src/spotting.stet has the cores make `spot`'s lines with src/listing.stet, and prints them in order.
-- src/matching.stet says what it means to land a move, and src/notation.stet what a book's text means,
-  for the claims. src/proofs/ has their lemmas.
+- src/contest_log.stet reads a log as it arrives, src/referee.stet scores each turn without going over
+  every move that it landed, and src/ranking.stet ranks the dancers.
+- src/matching.stet says what it means to land a move, and src/notation.stet and src/log_notation.stet
+  what a book's and a log's text mean, for the claims. src/proofs/ has their lemmas.
 
 ## What's proved, and what's tested
 
-These are proved for every book and dance, for the calls that return. Nothing is proved about panics,
+These are proved for every book, dance and log, for the calls that return. Nothing is proved about panics,
 or that a call ends.
 
 - **Reading a book.** Each line that isn't blank or a comment becomes exactly one move, in order, with
@@ -150,6 +161,16 @@ or that a call ends.
   under its own number, in any order. If no mistake is reported, each move's count is what trying it at
   every position finds (`counts_every_landing` in src/tally.stet). Adding them fails just if one of
   them was marked as having a mistake.
+- **A scorecard's SCORE,** given those counts, is each move's worth for each landing up to any limit on
+  repeats, and 10 for each different move.
+- **A contest's turn** gets that same score for its own steps alone, whatever turns came before it.
+- **Reading a log,** in any pieces, gives each turn once and in order, with its dancer's trimmed name
+  and that score. Its lines are split as a book's are. Or else the log is refused with its first bad
+  line's number and that line's first mistake, and a log with no bad line never is.
+- **The ranking** lists each dancer once, by place, with just their own turns' scores in the order
+  danced. Their K highest count, the earlier of equal ones first, and the total is the sum of those.
+  A place is one more than the number of dancers with a higher total, or the same total and a higher
+  best turn. The order of dancers who share a place is only tested.
 - **`spot`'s landings.** If a piece starts where the earlier steps left off, so does the next. The
   steps found in it are then just those that land a move, in order, each with the first move of its
   chain.
@@ -165,13 +186,18 @@ The proofs stop where the files, the cores and the printing begin. These are onl
 - Reading files and pipes, replaying the opening, and handing each stretch or piece to a core once,
   with its number and its place in the dance. So is marking the stretches that have a mistake, and
   which mistake `judge` reports.
-- Turning landings into `spot`'s lines, and counts into a scorecard.
-- Which other problem is given for a book's bad line, and the words of the message.
+- Passing on `--repeats` and `--best`, and a log's turns to the ranking.
+- Turning landings into `spot`'s lines, the rest of a scorecard, and printing a SCORE or a ranking.
+- Which other problem is given for a book's bad line, and the words of a book's or a log's message.
 - The made-up books and dancers, the timing's figures and verdict, and the speed.
 
-Both commands are compared from end to end with trying every move at every position, on generated
+`judge` and `spot` are compared from end to end with trying every move at every position, on generated
 books and dances, after like and unlike rehearsals. A Python judge also checks every line and every
 count for 20,000 moves on 50 million steps, and for 100,000 moves, which need wide cells, on 7 million.
 Those long dances repeat a routine of 100,003 steps.
+
+`contest`'s scores are compared with `judge`'s on generated books and turns, after like and unlike
+rehearsals. Against 20,000 moves, Python checks whole rankings of 100,000 turns, which are drawn from up
+to 50 routines that `judge` has scored, and one turn of 50 million steps. Memory is measured by hand.
 
 An index, a sum or a `require` that isn't proved to hold is checked at run time.
