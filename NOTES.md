@@ -1,10 +1,7 @@
 # Notes
 
 ## Open questions
-SPEC.md leaves the mat, the moves, the dancers and the scoring to the builder, and gives no format for a book.
-
-- May a contest's log begin with a byte order mark, as a book may? It's refused as a mistake on line 1, since a dance can't hold one, and the ticket only has a log's lines end and be numbered as a book's are.
-- Are two dancers the same if their names differ only in control characters, which are all shown as U+FFFD? They aren't. Names are compared as they were written, once trimmed, so two lines of a ranking can show the same name.
+There are none. SPEC.md leaves the mat, the moves, the dancers and the scoring to the builder, and gives no format for a book.
 
 ## Rules that must always hold
 1. I get credit for every move I land, even one that overlaps another or is tucked inside it, and for no move that I didn't land. The moves spotted are exactly those found by trying every move at every position.
@@ -18,6 +15,8 @@ SPEC.md leaves the mat, the moves, the dancers and the scoring to the builder, a
 9. My place is one more than the number of dancers who beat me, and every turn is listed once, under its own dancer.
 10. A log gives the same ranking, or the same mistake, whether it arrives in pieces or all at once, and after any rehearsal.
 11. Against twenty thousand moves, a contest of 100,000 turns of 400 steps takes seconds at most, and so does one turn of 50 million steps. Its memory may grow with the number of turns, but not with their steps.
+12. Putting a byte order mark in front of a dance, rehearsal or log that has none never changes my landings, score or ranking, or the mistake that's reported.
+13. Only one whole mark, at the very start, is skipped. A dance, rehearsal or log that doesn't begin with a mark is read from its first byte.
 
 ## Other rules
 - A book is UTF-8, even in its comments, or it's refused with a line's number, as in `line 3: the book isn't UTF-8`. It may begin with a byte order mark. Its blank lines, and lines that start with #, are skipped.
@@ -26,13 +25,15 @@ SPEC.md leaves the mat, the moves, the dancers and the scoring to the builder, a
 - A move's line with a second colon is reported as `more than one colon`, whatever else is wrong with it.
 - A move needs a name and at least one step. An empty book or dance is allowed, and scores 0.
 - Each line of a book is its own move, even if it repeats another's name or steps, and each gets credit.
+- A dance, a rehearsal or a log may begin with one byte order mark, which isn't a step or a line. A second mark, a later one or a part of one is a mistake, unless it's in a dancer's name.
 - Pads are lower-case letters. Any other character in a dance, apart from white space (a space, tab, LF, CR or form feed), is a mistake: `judge` scores nothing, and `spot` stops after listing what was landed before it.
 - `spot` lists landings by their last step, then longest first, then in the book's order. It prints them as the steps arrive, and only renumbers if it's given `--rehearsal`.
 - A dance or a log in a regular file is read up to the size that it had when it was opened. To follow a live mat, use a pipe.
 - The scorecard lists the 10 moves that earned most, or `--top N`, with ties in the book's order. Its totals cover all the moves.
 - A name or a run of steps that's over 60 columns wide is printed whole on the scorecard or the ranking, and pushes the rest of its own line to the right. It doesn't widen its column.
 - Steps in a `--rehearsal` file earn nothing, and no move carries over from them into the dance. A dance's own opening is scored in full.
-- A log has no comments, and an `@` after white space is a mistake. A dancer's name is trimmed of a dance's white space, and is blank if it has only Unicode spaces.
+- A log has no comments, and an `@` after white space is a mistake. A dancer's name is trimmed of a dance's white space, and is blank if it has only Unicode spaces or byte order marks.
+- A byte order mark in a dancer's name is part of it. Names that differ only in marks or control characters are different dancers, so two lines of a ranking can show the same name.
 - The message for a bad character in a log counts the steps on its own line, as a book's does. A line with several mistakes is reported for its first.
 - A contest's `--rehearsal` is a dance and not a log. Without one, `contest` doesn't renumber.
 - No two of the book, the rehearsal and the dance or log may be the same pipe, under any names. That's refused with exit code 2 before anything is read. They may share a file or a terminal.
