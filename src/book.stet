@@ -9,7 +9,7 @@ import ./mat { Pad }
 import ./notation
 
 pub const line_breaks = ascii_set("\r\n")
-const byte_order_mark = "\u{feff}"
+pub const byte_order_mark = "\u{feff}"
 
 pub type Steps = List<Pad> where it.size > 0
 pub data Move { name: Text, steps: Steps }

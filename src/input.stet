@@ -1,6 +1,6 @@
 // Reads books, dances and logs from files or standard input.
 import io
-import ./book { Move }
+import ./book { Move, byte_order_mark }
 import ./contest_log { LogReader, Turn }
 import ./mat { Pad }
 import ./referee { Referee }
@@ -53,6 +53,17 @@ pub fn read_book(path: Path) -> List<Move> {
   book.parse(bytes) catch line { fail Invalid { source, message: line.message() } }
 }
 
+// Skips one byte order mark, if the reader is at its very start. It only waits for another byte
+// while those so far could begin a mark, so a live dancer's first steps aren't held back.
+fn skip_mark(edit reader: io.Reader) {
+  if reader.position() > 0 { return }
+  for at, byte in byte_order_mark.bytes {
+    if reader.fill(at + 1) <= at or reader.buffered()[at] != byte { return }
+  }
+
+  reader.skip(byte_order_mark.size)
+}
+
 // Returns a log's turns, with the scores that the referee gives them.
 pub fn read_log(take reader: io.Reader, take referee: Referee) -> List<Turn> {
   proved require referee.danced.size == 0
@@ -78,6 +89,7 @@ pub type Dance {
   mistake: mat.NotAPad? = none,
 }
 
+// Nothing is read yet, so a rehearsal can be read, or refused, before the dance arrives.
 pub fn Dance.new(take reader: io.Reader) -> Dance {
   Dance { reader, buffer: List.filled(piece_size, Pad(0)) }
 }
@@ -86,7 +98,8 @@ pub fn Dance.name(self) -> Str { @reader.name }
 
 // Returns where the unread part of a regular file begins and ends. Returns none for a stream, at
 // the end, or once a mistake has been read.
-pub fn Dance.unread_bytes(self) -> (Size, Size)? {
+pub fn Dance.unread_bytes(edit self) -> (Size, Size)? {
+  skip_mark(edit @reader)
   (at, end) = (@reader.position(), try @reader.size())
   if at < end and @mistake is none { (at, end) } else { none }
 }
@@ -98,6 +111,7 @@ pub fn Dance.next_piece(edit self) -> edit [Pad]? fails io.Error | Invalid {
     fail Invalid { source: @reader.name, message: mistake.message() }
   }
 
+  skip_mark(edit @reader)
   size = min(@reader.fill(1), piece_size)
   if size == 0 { return none }
 

@@ -65,6 +65,19 @@ test "the first mistake is reported, whichever stretch it's in" {
   panic("the mistake was missed")
 }
 
+test "a byte order mark is only skipped at the start, and never at a stretch's" {
+  (has_opening, is_stream) = (each(true, false), each(true, false))
+  moves = book.parse("A: qq")
+  expect judged(moves, "\u{feff}" + "q".repeat(5000), has_opening, is_stream, 500) == (5000, [4999])
+
+  // These put a second mark at the start of a stretch or a piece, and across two.
+  before = each(0, 499, 500, 4092, 4093, 4593)
+  text = "\u{feff}" + "q".repeat(before) + "\u{feff}qq"
+  message = "step {before + 1} is byte 0xef, but the pads are q, w, e, a, s and d"
+  expect judged(moves, text, has_opening, is_stream, 500) fails Invalid(invalid)
+    and invalid.message == message
+}
+
 test "the cores may finish in any order" {
   moves = book.parse("A: qqw\nB: wq")
   simulate(() => {

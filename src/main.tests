@@ -1,11 +1,13 @@
 // These tests run the real main on a simulated machine.
-import server/scenarios { CommandResult, run_command, start_command, write_file }
+import tasks
+import server/scenarios { CommandResult, becomes_true, run_command, start_command, write_file }
 import ./book
 import ./plain
 
 const book_text = "# Three moves\nLong: qwqe\nInner: wq\nTap: qq\n"
 const classics = "Box Step: qeda\nSlide: ed\nDouble Tap: qq\n"
 const dance_text = "qq qw\nqe\n"
+const mark = "\u{feff}"
 
 const scorecard = """
   Steps danced           6
@@ -19,6 +21,22 @@ const scorecard = """
   Long   qwqe       8       1       8
   Tap    qq         2       2       4
   Inner  wq         3       1       3
+
+  """
+
+// This is for the dance "qq qeda".
+const classics_card = """
+  Steps danced           6
+  Moves landed           4
+  Different moves   3 of 3
+  Points for moves      16
+  Variety bonus         30
+  SCORE                 46
+
+  Move        Steps  Worth  Landed  Points
+  Box Step    qeda       9       1       9
+  Double Tap  qq         2       2       4
+  Slide       ed         3       1       3
 
   """
 
@@ -96,24 +114,9 @@ test "a mistake is reported with its place, and nothing is scored" with scenario
 }
 
 test "a book's lines may end with a lone carriage return" with scenarios {
-  card = """
-    Steps danced           6
-    Moves landed           4
-    Different moves   3 of 3
-    Points for moves      16
-    Variety bonus         30
-    SCORE                 46
-
-    Move        Steps  Worth  Landed  Points
-    Box Step    qeda       9       1       9
-    Double Tap  qq         2       2       4
-    Slide       ed         3       1       3
-
-    """
-
   with_tool(() => {
     write_file("book", "Box Step: qeda\rSlide: ed\rDouble Tap: qq\r")
-    expect run_command("judge book", input: "qq qeda\n") == judged(card)
+    expect run_command("judge book", input: "qq qeda\n") == judged(classics_card)
     write_file("book", "# My book\rBox Step: qeda\rSlide: ed\rDouble Tap: qq")
     expect run_command("spot book", input: "qq qeda\n")
       == CommandResult { stdout: "1-2 Double Tap\n2-3 Double Tap\n4-5 Slide\n3-6 Box Step\n" }
@@ -347,6 +350,112 @@ test "each turn scores what judge gives it alone, after any rehearsal" (seed: In
       expect printed.lines()[1].words().list()[3..].join(" ")
         == if turns.is_empty() { "0" } else { scores.join(" ") }
     }
+  })
+}
+
+test "a dance or a rehearsal may begin with a byte order mark" with scenarios {
+  with_tool(() => {
+    write_file("book", classics)
+    write_file("dance", "{mark}qq qeda\n")
+    expect run_command("judge book dance") == judged(classics_card)
+    expect run_command("spot book", input: "{mark}qq qeda\n")
+      == CommandResult { stdout: "1-2 Double Tap\n2-3 Double Tap\n4-5 Slide\n3-6 Box Step\n" }
+    write_file("dance", "qeda\n")
+    write_file("warmup", "{mark}qqqq\n")
+    expect run_command("spot book dance --rehearsal warmup")
+      == CommandResult { stdout: "2-3 Slide\n1-4 Box Step\n" }
+  })
+}
+
+fn stray_mark(step: Int) -> Text {
+  "step {step} is byte 0xef, but the pads are q, w, e, a, s and d"
+}
+
+test "a second mark, a later one or a part of one is a mistake in a dance" with scenarios {
+  command = each("judge book bad", "spot book bad", "contest book --rehearsal bad")
+  with_tool(() => {
+    for start in ["{mark}{mark}", " {mark}", "\n{mark}", "\u{fefe}", "\u{ffff}"] {
+      write_file("bad", "{start}qq\n")
+      expect run_command(command) == refusal(1, "bad: {stray_mark(1)}")
+    }
+
+    for size in 1..mark.size {
+      write_file("bad", concat([mark.bytes[..size], each("", "qq")]))
+      expect run_command(command) == refusal(1, "bad: {stray_mark(1)}")
+    }
+  })
+}
+
+test "spot lists what was landed before a stray mark" with scenarios {
+  with_tool(() => {
+    write_file("book", classics)
+    write_file("dance", "{mark}qq{mark}ed\n")
+    expect run_command("spot book dance")
+      == CommandResult { ..refusal(1, "dance: {stray_mark(3)}"), stdout: "1-2 Double Tap\n" }
+  })
+}
+
+// Gives the text to a command as its standard input, with a pause after each byte.
+fn run_bytewise(command: Str, text: [u8]) -> CommandResult {
+  process = start_command(command)
+  for byte in text {
+    if process.exit_code() is not none { break }
+    process.type_bytes([byte])
+    _ = tasks.sleep(1s)
+  }
+
+  process.close_input()
+  exit_code = process.wait_for_exit(1m) else panic("the command didn't end")
+  CommandResult { exit_code, stdout: process.stdout(), stderr: process.stderr() }
+}
+
+// Checks that a mark changes nothing, in a file or on standard input, whole or cut up.
+fn check_mark_is_skipped(command: Str, text: Str) {
+  write_file("text", text)
+  (from_file, from_input) = (run_command("{command} text"), run_command(command, input: text))
+  write_file("text", mark + text)
+  expect run_command("{command} text") == from_file
+  expect run_command(command, input: mark + text) == from_input
+  expect run_bytewise(command, mark + text) == from_input
+}
+
+test "a mark never changes a dance's answer or its mistake" with scenarios {
+  command = each("judge book", "spot book")
+  text = each("", "q", "\n", dance_text, "x", "qq\nqx", " {mark}", "qq{mark}", "\u{fefe}")
+  with_tool(() => check_mark_is_skipped(command, text))
+}
+
+test "a mark never changes a rehearsal's answer or its mistake" with scenarios {
+  command = each("judge book dance", "spot book dance", "contest book")
+  text = each("", "qwqe", "q?")
+  with_tool(() => {
+    write_file("warmup", text)
+    unmarked = run_command("{command} --rehearsal warmup", input: "@Ann\nqq")
+    write_file("warmup", mark + text)
+    expect run_command("{command} --rehearsal warmup", input: "@Ann\nqq") == unmarked
+  })
+}
+
+test "looking for a mark holds back no landing and no mistake" with scenarios {
+  start = each("", mark)
+  with_tool(() => {
+    write_file("book", "Toe: q")
+    dancing = start_command("spot book")
+    dancing.type_text("{start}q")
+    expect becomes_true(1s, () => dancing.stdout() == "1-1 Toe\n")
+    dancing.close_input()
+
+    stumbling = start_command("spot book")
+    stumbling.type_bytes(concat([start, [0xef], "q"]))
+    expect stumbling.wait_for_exit(1s) == 1
+  })
+}
+
+test "a bad rehearsal is reported before any step arrives" with scenarios {
+  command = each("judge", "spot", "contest")
+  with_tool(() => {
+    write_file("bad", "x")
+    expect start_command("{command} book --rehearsal bad").wait_for_exit(1s) == 1
   })
 }
 
