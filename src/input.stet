@@ -68,6 +68,7 @@ fn skip_mark(edit reader: io.Reader) {
 pub fn read_log(take reader: io.Reader, take referee: Referee) -> List<Turn> {
   proved require referee.danced.size == 0
 
+  skip_mark(edit reader)
   var log = LogReader.new(referee)
   {
     while reader.fill(1) > 0 {

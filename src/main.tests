@@ -436,6 +436,47 @@ test "a mark never changes a rehearsal's answer or its mistake" with scenarios {
   })
 }
 
+test "a log may begin with a byte order mark, which isn't a line" with scenarios {
+  with_tool(() => {
+    write_file("book", classics)
+    write_file("log", "{mark}@Ann\r\nqq qe\r\nda\r\n@Bob\r\ned\r\n@Ann\r\nqq\r\n")
+    expect run_command("contest book log")
+      == ranked(["    1  Ann        58  46 12", "    2  Bob        13  13"])
+    write_file("log", mark)
+    expect run_command("contest book log") == ranked([])
+    write_file("log", "{mark}@Ann\nqq\nqx\n")
+    expect run_command("contest book log")
+      == refusal(1, "log: line 3: step 2 is 'x', but the pads are q, w, e, a, s and d")
+  })
+}
+
+test "a second mark, a later one or a part of one is a mistake in a log" with scenarios {
+  with_tool(() => {
+    for (start, line_number) in [(mark, 1), (" ", 1), ("\n", 2), ("{mark}@Bob\r", 2)] {
+      write_file("log", "{start}{mark}@Ann\n")
+      expect run_command("contest book log")
+        == refusal(1, "log: line {line_number}: {stray_mark(1)}")
+    }
+
+    for size in 1..mark.size {
+      expect run_bytewise("contest book", concat([mark.bytes[..size], "@Ann\n"]))
+        == refusal(1, "standard input: line 1: {stray_mark(1)}")
+    }
+  })
+}
+
+test "a mark in a dancer's name is part of it" with scenarios {
+  with_tool(() => {
+    expect run_command("contest book", input: "{mark}@Ann\nqq\n@{mark}Ann\n")
+      == ranked(["    1  Ann        12  12", "    2  {mark}Ann         0  0"])
+  })
+}
+
+test "a mark never changes a log's ranking or its mistake" with scenarios {
+  text = each("", "@", "@A", "@Ann\r\nqq\r@Bob", "\n@Ann\nqx", " @Ann", "q", "\r\n{mark}@Ann")
+  with_tool(() => check_mark_is_skipped("contest book", text))
+}
+
 test "looking for a mark holds back no landing and no mistake" with scenarios {
   start = each("", mark)
   with_tool(() => {
