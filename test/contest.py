@@ -11,7 +11,8 @@ TURNS, TURN_SIZE = 100_000, 400
 
 
 def run(arguments, stdin=None):
-    return subprocess.run([PROGRAM, *arguments.split()], input=stdin, capture_output=True, text=True, check=True).stdout
+    command = [PROGRAM, *arguments.split()]
+    return subprocess.run(command, input=stdin, capture_output=True, encoding="utf-8", check=True).stdout
 
 
 def save(path, text):
@@ -69,6 +70,7 @@ def check_long_turn(steps):
     save("log", "@Ann\n" + steps)
     for repeats in ["", "--repeats 1000"]:
         assert ranked(f"book log {repeats}") == ranking([("Ann", judged("book", steps, repeats))])
+    assert ranked("book", "\ufeff@Ann\n" + steps) == ranked("book log")
 
 
 save("book", run("book --moves 20000"))

@@ -72,6 +72,11 @@ def check_long_dance(text):
     steps = text.replace("\n", "")
     assert run("judge book --top 20000 --rehearsal wild", stdin=steps).stdout == result.stdout
 
+    # The stretches of a file are found by their offsets, which a byte order mark shifts.
+    with open("marked", "w", encoding="utf-8-sig") as file:
+        file.write(text)
+    assert run("judge book marked --top 20000 --rehearsal marked").stdout == result.stdout
+
     # A mistake after the opening is found by whichever core has that stretch of the file.
     with open("spoiled", "w") as file:
         file.write(text[: 81 * 300_000] + "x" + text[: 81 * 1000] + "y")

@@ -11,6 +11,14 @@ grep -q '^SCORE  *45$' whole
 { printf q; sleep 0.2; printf qqw; sleep 0.2; printf qe; } | "$PROGRAM" judge book > pieces
 cmp whole pieces
 
+# A byte order mark is skipped when standard input is a file, and when a pipe cuts it up.
+printf '\357\273\277qqqwqe' > marked
+"$PROGRAM" judge book < marked > pieces
+cmp whole pieces
+{ printf '\357'; sleep 0.2; printf '\273'; sleep 0.2; printf '\277'; sleep 0.2; cat dance; } |
+  "$PROGRAM" judge book > pieces
+cmp whole pieces
+
 # These cut a name's letter, a CR LF and a move.
 printf '@Zo\303\253\r\nqqqwqe\r\n' | "$PROGRAM" contest book > whole
 grep -qx '    1  Zoë        45  45' whole
