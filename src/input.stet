@@ -1,8 +1,11 @@
 // Reads books, dances and logs from files or standard input.
 import io
+import system
 import ./book { Move, byte_order_mark }
-import ./contest_log { LogReader, Turn }
+import ./contest_log { BadLine, LogReader, Turn }
+import ./log_notation { are_good, are_scored, is_first_bad_line, turns_in }
 import ./mat { Pad }
+import ./notation { lines_of }
 import ./referee { Referee }
 
 // A piece fits in the cache beside the table. A power of two would put all of a walk's lanes in the
@@ -53,9 +56,25 @@ pub fn read_book(path: Path) -> List<Move> {
   book.parse(bytes) catch line { fail Invalid { source, message: line.message() } }
 }
 
+// Where the text of a dance or a log begins, which is after one byte order mark if it has any.
+spec fn text_start(contents: [u8]) -> Int {
+  if contents.starts_with([0xef, 0xbb, 0xbf]) { 3 } else { 0 }
+}
+
 // Skips one byte order mark, if the reader is at its very start. It only waits for another byte
 // while those so far could begin a mark, so a live dancer's first steps aren't held back.
 fn skip_mark(edit reader: io.Reader) {
+  claim never uses files except [files.read]
+  claim if old reader.position() > 0 { succeeds and reader.position() == old reader.position() }
+  claim every contents: List<u8> {
+    if succeeds
+        and old reader.position() == 0
+        and contents.size <= reader.end
+        and io.holds(reader.name, contents) {
+      reader.position() == text_start(contents)
+    }
+  }
+
   if reader.position() > 0 { return }
   for at, byte in byte_order_mark.bytes {
     if reader.fill(at + 1) <= at or reader.buffered()[at] != byte { return }
@@ -66,18 +85,50 @@ fn skip_mark(edit reader: io.Reader) {
 
 // Returns a log's turns, with the scores that the referee gives them.
 pub fn read_log(take reader: io.Reader, take referee: Referee) -> List<Turn> {
+  spec name = old reader.name
+  spec judged_by = old referee
   proved require referee.danced.size == 0
+  proved require reader.position() == 0 and reader.end == system.no_limit
+  claim never uses files except [files.read]
+
+  // Whatever the log holds, these are the turns of its lines after any mark.
+  claim every contents: List<u8> {
+    lines = lines_of(contents[text_start(contents)..])
+    if succeeds and io.holds(name, contents) {
+      are_good(lines) and are_scored(result, turns_in(lines), judged_by.moves, judged_by.repeats)
+    }
+  }
+
+  // Or else it's refused for the first bad one of those lines.
+  claim every contents: List<u8> {
+    lines = lines_of(contents[text_start(contents)..])
+    if fails Invalid(invalid) and io.holds(name, contents) {
+      any bad: BadLine {
+        is_first_bad_line(bad, lines) and invalid.message == bad.message()
+      }
+    }
+  }
 
   skip_mark(edit reader)
   var log = LogReader.new(referee)
   {
     while reader.fill(1) > 0 {
+      invariant reader.name == name and reader.end == system.no_limit
+      invariant log.is_exact() and log.has_rules_of(judged_by)
+      invariant every contents: List<u8> {
+        if io.holds(name, contents) {
+          text_start(contents) <= reader.position() <= contents.size
+            and log.log == contents[text_start(contents)..reader.position()]
+        }
+      }
+
+      proof log_notation.stays_first(log.log + reader.buffered())
       log.feed(reader.buffered())
       reader.skip(reader.buffered().size)
     }
 
     log.finish()
-  } catch contest_log.BadLine(line) {
+  } catch BadLine(line) {
     fail Invalid { source: reader.name, message: line.message() }
   }
 }

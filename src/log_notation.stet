@@ -82,6 +82,19 @@ pub spec fn is_bound_to_be_first(bad: BadLine, start: [u8]) -> Bool {
   every later: List<u8> { is_first_bad_line(bad, notation.lines_of(start + later)) }
 }
 
+// A line that's bound to be the first bad one is so in the whole log.
+pub proof fn stays_first(start: [u8]) {
+  claim every bad: BadLine, whole: List<u8> {
+    if is_bound_to_be_first(bad, start) and start.is_prefix_of(whole) {
+      is_first_bad_line(bad, notation.lines_of(whole))
+    }
+  } by {
+    spec later = whole[start.size..]
+    prove is_first_bad_line(bad, notation.lines_of(start + later))
+    prove start + later == whole
+  }
+}
+
 // A line that has a problem isn't a good one, so a log with no bad line is never refused.
 pub proof fn good_lines_have_no_problem(line: [u8], follows_turn: Bool, problem: Problem) {
   require is_good(line, follows_turn)
