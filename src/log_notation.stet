@@ -91,7 +91,6 @@ pub proof fn stays_first(start: [u8]) {
   } by {
     spec later = whole[start.size..]
     prove is_first_bad_line(bad, notation.lines_of(start + later))
-    prove start + later == whole
   }
 }
 
