@@ -18,6 +18,11 @@ A book has a name, a colon and steps on each line. A name can't hold a colon, so
 more than one is refused. A line ends with LF, CR LF or a lone CR, in any mixture, and the last line
 needs no ending.
 
+A dance, a rehearsal or a contest's log may begin with one byte order mark (the bytes EF BB BF), which
+some editors add. It's skipped, in a file or on standard input, and isn't counted as a step or a line.
+A second mark or a later one is a mistake, unless it's in a dancer's name, where it's part of the name.
+A book may begin with a mark too.
+
 A move is worth a point for each step, and a point for each row and column crossed from one step to
 the next. It earns that every time it's landed, and each different move earns a bonus of 10.
 
@@ -154,6 +159,9 @@ or that a call ends.
   the new table has the busiest states nearest the divide, by the counts that it's given. The start has
   several rows, and may be ranked by any of them. That a rehearsal gives it the right counts is only
   tested.
+- **Skipping a byte order mark** passes over the first three bytes of a file or a stream just if they
+  are a mark, however they arrive, and over nothing later. That it's done before the steps of a dance
+  or a rehearsal are read is only tested.
 - **Decoding** a piece of text gives the steps that reading it a byte at a time would, wherever the
   text is cut. It fails just if there's a mistake, and then gives the steps before the first one.
 - **The 64 lanes** count and find just the visits that single steps would, and end at the same row.
@@ -165,8 +173,9 @@ or that a call ends.
   repeats, and 10 for each different move.
 - **A contest's turn** gets that same score for its own steps alone, whatever turns came before it.
 - **Reading a log,** in any pieces, gives each turn once and in order, with its dancer's trimmed name
-  and that score. Its lines are split as a book's are. Or else the log is refused with its first bad
-  line's number and that line's first mistake, and a log with no bad line never is.
+  and that score. Its lines are those after any one leading mark, and are split as a book's are. Or else
+  the log is refused with its first bad line's number and that line's first mistake, and a log with no
+  bad line never is. That's for a log that can be read, and doesn't change meanwhile.
 - **The ranking** lists each dancer once, by place, with just their own turns' scores in the order
   danced. Their K highest count, the earlier of equal ones first, and the total is the sum of those.
   A place is one more than the number of dancers with a higher total, or the same total and a higher
@@ -182,10 +191,10 @@ or that a call ends.
   piece's landings and text aren't covered. `spot` also allocates once every 10,000 steps, for their
   first digits.
 
-The proofs stop where the files, the cores and the printing begin. These are only tested:
-- Reading files and pipes, replaying the opening, and handing each stretch or piece to a core once,
-  with its number and its place in the dance. So is marking the stretches that have a mistake, and
-  which mistake `judge` reports.
+Otherwise, the proofs stop where the files, the cores and the printing begin. These are only tested:
+- Opening files and pipes, reading a book or a dance from one, replaying the opening, and handing each
+  stretch or piece to a core once, with its number and its place in the dance. So is marking the
+  stretches that have a mistake, and which mistake `judge` reports.
 - Passing on `--repeats` and `--best`, and a log's turns to the ranking.
 - Turning landings into `spot`'s lines, the rest of a scorecard, and printing a SCORE or a ranking.
 - Which other problem is given for a book's bad line, and the words of a book's or a log's message.
