@@ -140,65 +140,65 @@ their steps.
 
 ## What's proved, and what's tested
 
-These are proved for every book, dance and log, for the calls that return. Nothing is proved about panics,
-or that a call ends.
+These are proved for every book, dance and log. The proofs don't rule out a panic, or a run that never ends.
 
-- **Reading a book.** Each line that isn't blank or a comment becomes exactly one move, in order, with
-  that line's steps and its name, trimmed and with any control characters replaced. Or else the book is
-  refused with the first bad line's number, and a book with no bad line never is. The problem given is
-  a second colon just if that line has one and isn't a comment.
+Reading:
+- **A book.** Each line that isn't blank or a comment becomes exactly one move, in order, with that
+  line's steps and its name, trimmed and with any control characters replaced. If there's a bad line,
+  the book is refused with the first one's number, and otherwise it never is. The reason given is a
+  second colon exactly when that line has one and isn't a comment.
 - **A book's line endings.** It gives the same moves, or the same mistake on the same line, whether
   it's saved with LF, CR LF or CR (`endings_make_no_difference` in src/book.stet).
-- **The automaton.** Each state stands for the longest run of recent steps that begins a move. Its
-  chain holds exactly the moves that end there, longest first and then in the book's order. A book
-  with under 2^32 steps in all is never refused for its size.
-- **Every table,** whether it's narrow or wide, new, renumbered, copied or without its states, has the
-  automaton's start and transitions. A step leads to a row before the divide just if it lands a move.
-  So all that follows holds after any rehearsal.
-- **Renumbering** keeps every row, on its own side of the divide. Among the rows that one pad leads to,
-  the new table has the busiest states nearest the divide, by the counts that it's given. The start has
-  several rows, and may be ranked by any of them. That a rehearsal gives it the right counts is only
-  tested.
-- **Skipping a byte order mark** passes over the first three bytes of a file or a stream just if they
-  are a mark, however they arrive, and over nothing later. That it's done before the steps of a dance
-  or a rehearsal are read is only tested.
-- **Decoding** a piece of text gives the steps that reading it a byte at a time would, wherever the
-  text is cut. It fails just if there's a mistake, and then gives the steps before the first one.
-- **The 64 lanes** count and find just the visits that single steps would, and end at the same row.
-- **`judge`'s counts.** Cut a dance into any stretches, feed those in any pieces, and add each once
-  under its own number, in any order. If no mistake is reported, each move's count is what trying it at
-  every position finds (`counts_every_landing` in src/tally.stet). Adding them fails just if one of
-  them was marked as having a mistake.
-- **A scorecard's SCORE,** given those counts, is each move's worth for each landing up to any limit on
-  repeats, and 10 for each different move.
+- **A byte order mark.** One whole mark at the very start is skipped, however its bytes arrive, and
+  nothing else is. That `judge`, `spot` and a rehearsal skip it before they read steps is only tested.
+- **Steps.** A text gives the same steps wherever it's cut into pieces. It's refused exactly when it has
+  a mistake, and then gives the steps before the first one.
+- **A log.** However it arrives, each turn is read once and in order, with its dancer's trimmed name
+  and its score. A leading mark is skipped, and lines end as a book's do. If there's a bad line, the log
+  is refused for the first mistake on the first one, and otherwise it never is. This assumes that the
+  log can be read, and doesn't change meanwhile.
+
+Landings and scores, after any rehearsal or none:
+- **`judge`'s counts.** Each move's count is what trying it at every position finds, however the dance
+  is divided among the cores, and whichever finishes first (`counts_every_landing` in src/tally.stet).
+  The parts fail to add up exactly when one of them was flagged as having a mistake.
+- **`spot`'s landings.** However the dance is cut into pieces, `spot` finds exactly the steps that land
+  a move, in order, and the longest move that each lands. That it then prints that move, and every
+  other that ends on the same step, is only tested.
+- **The SCORE,** given those counts, is each move's worth for each landing up to any limit on repeats,
+  and 10 for each different move. A move's worth is its steps plus the distances between them. That a
+  distance is the number of rows and columns crossed is only tested.
 - **A contest's turn** gets that same score for its own steps alone, whatever turns came before it.
-- **Reading a log,** in any pieces, gives each turn once and in order, with its dancer's trimmed name
-  and that score. Its lines are those after any one leading mark, and are split as a book's are. Or else
-  the log is refused with its first bad line's number and that line's first mistake, and a log with no
-  bad line never is. That's for a log that can be read, and doesn't change meanwhile.
 - **The ranking** lists each dancer once, by place, with just their own turns' scores in the order
   danced. Their K highest count, the earlier of equal ones first, and the total is the sum of those.
   A place is one more than the number of dancers with a higher total, or the same total and a higher
   best turn. The order of dancers who share a place is only tested.
-- **`spot`'s landings.** If a piece starts where the earlier steps left off, so does the next. The
-  steps found in it are then just those that land a move, in order, each with the first move of its
-  chain.
-- **The timing** walks the cells of the table that it's asked to time, over the whole of each piece of
-  steps, and never reports one table with the other's times. That `judge` gives it the right tables and
-  steps is only tested.
-- **Allocation.** Decoding a piece, counting its visits to the table's rows, and writing one of
-  `spot`'s lines never allocate. Reading that piece, setting up each stretch, and `spot`'s lists of a
-  piece's landings and text aren't covered. `spot` also allocates once every 10,000 steps, for their
-  first digits.
 
-Otherwise, the proofs stop where the files, the cores and the printing begin. These are only tested:
-- Opening files and pipes, reading a book or a dance from one, replaying the opening, and handing each
-  stretch or piece to a core once, with its number and its place in the dance. So is marking the
-  stretches that have a mistake, and which mistake `judge` reports.
-- Passing on `--repeats` and `--best`, and a log's turns to the ranking.
-- Turning landings into `spot`'s lines, the rest of a scorecard, and printing a SCORE or a ranking.
-- Which other problem is given for a book's bad line, and the words of a book's or a log's message.
-- The made-up books and dancers, the timing's figures and verdict, and the speed.
+The table and its speed:
+- **The automaton.** Each state stands for the longest run of recent steps that begins a move, and lists
+  exactly the moves that end there, longest first and then in the book's order. A book with under 2^32
+  steps in all is never refused for its size.
+- **Every table,** renumbered or not, follows that automaton and tells which steps land a move. Walking
+  it in 64 lanes finds just what single steps would.
+- **Renumbering** keeps every row, and puts the busiest states nearest the divide between the rows that
+  land a move and those that don't. Each pad's rows are ranked separately, by the visit counts that
+  they're given. The start state has several rows, and may be ranked by any of them. That a rehearsal
+  counts the visits correctly is only tested.
+- **The timing** measures each table's times on that table. The report made from those times is only
+  tested: its figures, which table's line they're printed on, and its verdict.
+- **Allocation.** Turning text into steps, `judge`'s walk over a piece of them, and writing one of
+  `spot`'s lines never allocate. That doesn't cover reading the input, setting up each core's work,
+  `contest`, or the rest of `spot`, which allocates for each piece and about every 10,000 steps.
+
+The code that connects these parts is mostly just tested, and so is all that's printed. These are only tested:
+- Opening files and pipes, and reading a book or a dance from one.
+- Handing every part of a dance to a core once, with its place in the dance. So are flagging the parts
+  that have a mistake, and which mistake `judge` reports.
+- Passing on `--repeats` and `--best`, the moves and their counts to the scorecard, a log's turns to the
+  ranking, and the right tables and steps to the timing.
+- The rest of a scorecard, and the printing of a SCORE, a ranking or a mistake and its line's number.
+- Which reason is given for a book's bad line, apart from a second colon.
+- The made-up books and dancers, and the speed.
 
 `judge` and `spot` are compared from end to end with trying every move at every position, on generated
 books and dances, after like and unlike rehearsals. A Python judge also checks every line and every
