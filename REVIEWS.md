@@ -39,3 +39,47 @@ Each of these follows the rules as they're written, but can change a score or a 
    14, over two lines of `Ann` with 12 each. `Zoë` is also two dancers if its `ë` is one character in one
    turn and two in another. The ticket settles this for marks and control characters, but not for these.
 4. **A move whose name begins with `#` is dropped as a comment.** The book `#1 Hit: qq` scores 0 for `qq`.
+
+## 2027-01-07, of 4615346
+
+**No bug found.** This review looked where the one above didn't.
+
+### What was tried
+- The table's edges, against a separate judge in C, with and without rehearsals: books on both sides of the
+  switch to wide cells, 128 pairs of a move's length and a dance's at the edges of the lanes and pieces, dances
+  that end around the opening's last step, and names of 1 to 200 bytes. `judge`, `spot` and `contest` all agreed.
+  They also gave the same answers under Valgrind, which hides AVX-512.
+- The timing's steps and cache lines, against a separate model of the layout and the rehearsal. All 7 cases
+  were exact, with narrow and wide cells. README.md's 12,049 and 6,183 lines, and its saving, were reproduced.
+- Pauses of 11 minutes in a book, a rehearsal, a dance, a log and the output's reader, and in a stopped process.
+  Nothing timed out or was lost. On 1 to 16 cores, `spot` printed all of each burst before the next arrived,
+  and all that came before a mistake when its reader was slow.
+- Sockets, a serial line, non-blocking and closed streams, deleted and growing files, odd file names and
+  options at their limits. A connection that's reset, or a line that's unplugged, gives exit code 2.
+- `book` and `dance`, with extreme seeds and empty books. Two million made-up moves repeat no name or steps.
+- A million dancers in four ties, who kept their order, a million turns by one dancer, and huge or odd names.
+  100,000 turns took at most 3.3 s against books whose chains meet often. On a billion steps from a pipe, no
+  command took over 21 MB.
+
+### For the owner to decide
+These follow the rules as they're written too. The four questions above are still open.
+
+5. **A log that's saved over while it's being read can get a ranking that neither version has.** The slow
+   rehearsal here only holds the run open.
+
+       printf '@Ann\nqq\n@Bob\ned\n' > log; printf '@Ann\nqq qeda\n@Bob\ned\n' > fixed
+       dancemat contest classics.txt log --rehearsal <(sleep 1; cp fixed log)
+
+   The old log gives Bob 13 and Ann 12, and the new one gives Ann 46 and Bob 13. The program gives Ann 46
+   and a dancer `Bo` 0, with exit code 0. With no rehearsal, a 100 MB log that was overwritten in mid-read gave
+   Bob 12, where both versions give him 46. `judge` misreads a dance in the same way. README.md's proof assumes
+   that the log doesn't change, and NOTES.md says that it's read up to its first size. A file that's found to be
+   shorter is refused. Should one that has been rewritten be refused too?
+6. **Joining files whose last line has no ending can give a turn to the wrong name, or drop a move.**
+   `@Ann\nqq\n@Eve` and `@Bob\nqq qeda\n` are both good logs. After `cat`, Bob's 46 goes to a dancer `Eve@Bob`,
+   and neither Eve nor Bob is listed. Likewise the books `Tap: qq\n# end` and `Slide: ed\n` join into one with
+   no Slide, so `qq ed` scores 12 and not 25. Should a name that holds an `@` get a warning?
+7. **A move that's in the book twice is paid twice, and gets around `--repeats`.** With `classics.txt` joined
+   to itself, `qq qeda` lands "6 of 6" different moves and scores 92, not 46. With `--repeats 1` it scores 88,
+   not 44. NOTES.md says that each line is its own move, but two books that share a few moves would favor those
+   with no warning. Should a line that repeats both the name and the steps of another be refused?
