@@ -175,6 +175,27 @@ test "a book that's damaged anywhere is refused with that line's number" with sc
   })
 }
 
+test "a comment isn't paid as a move, whatever blank comes before it" with scenarios {
+  card = """
+    Steps danced           4
+    Moves landed           1
+    Different moves   1 of 1
+    Points for moves       2
+    Variety bonus         10
+    SCORE                 12
+
+    Move  Steps  Worth  Landed  Points
+    Tap   qq         2       1       2
+
+    """
+
+  blank = each(mark, "\u{a0}")
+  with_tool(() => {
+    write_file("book", "{mark}Tap: qq\n{blank}# Slide: ed\n")
+    expect run_command("judge book", input: "qq ed\n") == judged(card)
+  })
+}
+
 test "spot lists each landing as it ends, longest first" with scenarios {
   with_tool(() => {
     expect run_command("spot book dance")
