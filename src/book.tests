@@ -1,3 +1,5 @@
+import ./plain { padding }
+
 test "a book has a move on each line" {
   expect parse("\u{feff}# Basics\r\n\r\n Box Step : qe da\r\nAct #2:s")
     == [Move { name: "Box Step", steps: [0, 2, 5, 3] }, Move { name: "Act #2", steps: [4] }]
@@ -6,6 +8,21 @@ test "a book has a move on each line" {
 
 test "a book may begin with two byte order marks" {
   expect parse("\u{feff}\u{feff}# Basics\nA: q") == [Move { name: "A", steps: [0] }]
+}
+
+test "any blank may come before a comment, even one that isn't UTF-8" {
+  for blank in plain.blanks.chars {
+    expect parse("\n{blank}#1 Hit: qq\n {blank} # was: qe: no\n{blank}#").is_empty()
+    expect parse(concat(["\n{blank}# a: b: ", [0xe9]])) fails BadLine {
+      line_number: 2,
+      problem: :not_utf8,
+    }
+  }
+}
+
+test "other characters that can't be seen don't come before a comment" {
+  unseen = each("\u{0}", "\u{1f}", "\u{ad}", "\u{180e}", "\u{200e}", "\u{2061}", "\u{2800}")
+  expect parse("{unseen}# Slide: ed").size == 1
 }
 
 test "a bad line is refused with its number" {
@@ -29,7 +46,14 @@ test "a move's line reads back the same" (steps: Steps) {
 }
 
 // What a line is meant to be. The tests write it out, and know what has to be read back.
-type Line = move(Steps) | empty | spaces | comment | steps_alone | name_alone | joined(Steps)
+type Line =
+  | move(Steps)
+  | empty
+  | blanks(u16)
+  | comment(indent: u16)
+  | steps_alone
+  | name_alone
+  | joined(Steps)
 
 table Ending | text: Str {
   lf         | "\n"
@@ -41,8 +65,8 @@ fn Line.text(self, name: Str) -> Text {
   match self {
     :move(steps) => " {name} : {mat.spell(steps)}"
     :empty => ""
-    :spaces => " \t"
-    :comment => " # {name}: qq: w"
+    :blanks(seed) => " \t{padding(seed)}"
+    :comment(indent) => "{padding(indent)}# {name}: qq: w"
     :steps_alone => "qw"
     :name_alone => "{name}:"
     :joined(steps) => "{name}: {mat.spell(steps)}Slide: ed"
@@ -72,7 +96,7 @@ fn expect_read_as(book: Str, lines: [Line]) {
         moves.push(Move { name: name_on(index), steps })
         continue
       }
-      :empty | :spaces | :comment => continue
+      :empty | :blanks(_) | :comment(_) => continue
       :steps_alone => :no_colon
       :name_alone => :no_steps
       :joined(_) => :extra_colon

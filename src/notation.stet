@@ -38,7 +38,10 @@ pub spec fn is_blank(text: [u8]) -> Bool {
   every c in utf8_chars(text) { is_blank_char(c) }
 }
 
-spec fn is_comment(line: [u8]) -> Bool { line.trim().first() == '#' }
+// Whether the line's first character that isn't a blank is #.
+pub spec fn is_comment(line: [u8]) -> Bool {
+  utf8_chars(line).first_where(c => not is_blank_char(c)) == '#'
+}
 
 pub spec fn is_skipped(line: [u8]) -> Bool {
   is_utf8(line) and (is_blank(line) or is_comment(line))

@@ -86,3 +86,20 @@ pub fn sample(seed: Int) -> Sample {
 pub fn random_steps(edit rng: random.Rng, count: Size, pads: Int) -> List<Pad> {
   List.filled_by(count, _ => Pad(rng.below(pads)))
 }
+
+// Unicode's white space but for LF and CR, which end a line, and then the blanks with no width.
+pub const blanks = " \t\u{b}\u{c}\u{85}\u{a0}\u{1680}\u{2000}\u{2001}\u{2002}\u{2003}\u{2004}"
+  + "\u{2005}\u{2006}\u{2007}\u{2008}\u{2009}\u{200a}\u{2028}\u{2029}\u{202f}\u{205f}\u{3000}"
+  + "\u{200b}\u{200c}\u{200d}\u{2060}\u{feff}"
+
+// Makes a run of up to three blanks.
+pub fn padding(seed: u16) -> Text {
+  var text = "", left = Int(seed)
+  choices = blanks.char_list()
+  while left > 0 and text.char_count() < 3 {
+    text.push_char(choices[(left - 1) % choices.size])
+    left = (left - 1) / choices.size
+  }
+
+  text
+}
