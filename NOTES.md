@@ -19,7 +19,8 @@ There are none. SPEC.md leaves the mat, the moves, the dancers and the scoring t
 13. Only one whole mark, at the very start, is skipped. A dance, rehearsal or log that doesn't begin with a mark is read from its first byte.
 
 ## Other rules
-- A book is UTF-8, even in its comments, or it's refused with a line's number, as in `line 3: the book isn't UTF-8`. It may begin with a byte order mark. Its blank lines, and lines that start with #, are skipped.
+- A book is UTF-8, even in its comments, or it's refused with a line's number, as in `line 3: the book isn't UTF-8`. A line is skipped if it has only blanks, or is a comment, whose first character that isn't a blank is #.
+- A blank is any of Unicode's white space, U+200B to U+200D, U+2060 or a byte order mark. Other characters that can't be seen, such as a soft hyphen or a direction mark, aren't blanks.
 - LF, CR LF and a lone CR each count as one line ending when a book's or a log's lines are numbered.
 - Only a whole line can be a comment, and it may hold any number of colons. A name may have a # after its first character, and control characters in it are shown as U+FFFD.
 - A move's line with a second colon is reported as `more than one colon`, whatever else is wrong with it.

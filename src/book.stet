@@ -1,10 +1,11 @@
 // The book of moves. Each line of its text has a move's name, a colon and its steps:
 //
-//     # Blank lines, and lines that start with #, are skipped.
+//     # Blank lines are skipped, and so are those with only blanks before a #.
 //     Box Step: qeda
 part proofs/book
 
 import printf
+import ./blanks
 import ./mat { Pad }
 import ./notation
 
@@ -110,7 +111,11 @@ fn parse_line(line: [u8]) -> Move? {
   if text.is_blank() or is_comment(line) { none } else { parse_move(text) }
 }
 
-fn is_comment(line: [u8]) -> Bool { line.trim_start().starts_with("#") }
+fn is_comment(line: [u8]) -> Bool {
+  claim result == notation.is_comment(line)
+
+  blanks.first_other(line) == '#'
+}
 
 fn has_extra_colon(line: [u8]) -> Bool {
   not is_comment(line) and line.count(byte => byte == ':') > 1
