@@ -196,6 +196,17 @@ test "a comment isn't paid as a move, whatever blank comes before it" with scena
   })
 }
 
+test "blanks around a move's name aren't part of it" with scenarios {
+  with_tool(() => {
+    write_file(
+      "book",
+      "Tap: qq\n{mark}# My book\n\u{a0} # was: qe: no\n\u{3000}#1 Hit: qe\n{mark}Slide\u{a0} : ed\n",
+    )
+    expect run_command("spot book", input: "qq ed\n")
+      == CommandResult { stdout: "1-2 Tap\n3-4 Slide\n" }
+  })
+}
+
 test "spot lists each landing as it ends, longest first" with scenarios {
   with_tool(() => {
     expect run_command("spot book dance")
@@ -304,6 +315,34 @@ test "a tie goes to the best single turn, or else the place is shared" with scen
       "    5  ann         0  0",
       "    5  Eve         0  0",
     ])
+  })
+}
+
+test "blanks around a name don't split a dancer, but those inside it tell two apart"
+    with scenarios {
+  with_tool(() => {
+    write_file("book", classics)
+    expect run_command("contest book", input: "@Ann\nqq\n@Bob\nqqq\n@Ann\u{a0}\nqq\n")
+      == ranked(["    1  Ann        24  12 12", "    2  Bob        14  14"])
+
+    log = "@Ann Lee\nqq\n@Ann\u{a0}Lee\ned\n@{mark} Ann Lee\u{200b}\nqq\n@Eve@Bob qq\n"
+    expect run_command("contest book", input: log).stdout.lines() == [
+      "Place  Dancer      Total  Turns",
+      "    1  Ann Lee        24  12 12",
+      "    2  Ann\u{a0}Lee        13  13",
+      "    3  Eve@Bob qq      0  0",
+    ]
+  })
+}
+
+test "a blank is still a mistake before an @ or among steps" with scenarios {
+  reason = "step 1 is byte 0xc2, but the pads are q, w, e, a, s and d"
+  with_tool(() => {
+    expect run_command("contest book", input: "@Ann\nqq\n\u{a0}@Bob\ned\n")
+      == refusal(1, "standard input: line 3: {reason}")
+    expect run_command("judge book", input: "\u{a0}qq") == refusal(1, "standard input: {reason}")
+    write_file("book", "Tap:\u{a0}qq")
+    expect run_command("judge book dance") == refusal(1, "book: line 1: {reason}")
   })
 }
 
