@@ -47,7 +47,7 @@ test "a move's line reads back the same" (steps: Steps) {
 
 // What a line is meant to be. The tests write it out, and know what has to be read back.
 type Line =
-  | move(Steps)
+  | move(before: u16, after: u16, Steps)
   | empty
   | blanks(u16)
   | comment(indent: u16)
@@ -63,7 +63,7 @@ table Ending | text: Str {
 
 fn Line.text(self, name: Str) -> Text {
   match self {
-    :move(steps) => " {name} : {mat.spell(steps)}"
+    :move(before, after, steps) => "{padding(before)}{name}{padding(after)}: {mat.spell(steps)}"
     :empty => ""
     :blanks(seed) => " \t{padding(seed)}"
     :comment(indent) => "{padding(indent)}# {name}: qq: w"
@@ -73,7 +73,7 @@ fn Line.text(self, name: Str) -> Text {
   }
 }
 
-fn name_on(index: Int) -> Text { "Pas chassé #{index}" }
+fn name_on(index: Int) -> Text { "Pas\u{a0}chassé #{index}" }
 
 fn saved(lines: [(Line, Ending)], has_last_ending: Bool) -> Text {
   var book = ""
@@ -92,7 +92,7 @@ fn expect_read_as(book: Str, lines: [Line]) {
   var moves = List<Move>()
   for index, line in lines {
     problem: Problem = match line {
-      :move(steps) => {
+      :move(_, _, steps) => {
         moves.push(Move { name: name_on(index), steps })
         continue
       }

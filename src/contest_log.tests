@@ -1,3 +1,4 @@
+import unicode
 import ./plain
 
 const book_text = "Long: qwq\nInner: w\nTap: qq"
@@ -44,6 +45,15 @@ test "a name is the rest of its line, trimmed" {
     == turns([("Zoë: #1 @home", 11), ("@", 0), ("qq", 0)])
 }
 
+test "any blanks are trimmed from a name's ends, and none from its middle" (
+  before: u16,
+  inside: u16,
+  after: u16,
+) {
+  name = "Zoë{plain.padding(inside)}é"
+  expect read("@{plain.padding(before)}{name}{plain.padding(after)}\nw") == turns([(name, 11)])
+}
+
 test "a name that's blank or isn't UTF-8 is refused" {
   expect read(each("@", "@ \t\nqq", "@\u{a0}\u{feff}\r")) == refused(1, :no_name)
   expect read(concat(["@A\n@Zo", [0xc3], each("", "\nx", " e")])) == refused(2, :not_utf8)
@@ -71,7 +81,7 @@ fn read_plainly(text: [u8]) -> Reading {
     if line.strip_prefix("@") is some(bytes) {
       name = bytes.utf8() else return refused(index + 1, :not_utf8)
       if name.is_blank() { return refused(index + 1, :no_name) }
-      danced.push((name.trim(), []))
+      danced.push((unicode.trim_where(name, c => plain.blanks.contains("{c}")), []))
       continue
     }
 
@@ -89,6 +99,7 @@ fn read_plainly(text: [u8]) -> Reading {
 table Scrap | text: Str {
   turn      | "\n@Zoë "
   other     | "\r@w"
+  padded    | "\n@\u{feff}Zoë\u{a0}"
   lf        | "\n"
   cr        | "\r"
   cr_lf     | "\r\n"

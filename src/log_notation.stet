@@ -14,7 +14,7 @@ pub spec fn turns_in(lines: [[u8]]) -> [Danced] {
   line = lines.last() else return []
   earlier = turns_in(lines[..lines.size - 1])
   if starts_turn(line) {
-    return earlier + [Danced { dancer: line[1..].trim(), steps: [] }]
+    return earlier + [Danced { dancer: notation.trimmed(line[1..]), steps: [] }]
   }
 
   turn = earlier.last() else return []

@@ -1,4 +1,5 @@
 // What a book's text means, for the claims about reading one. None of this is built.
+import unicode
 import ./book { BadLine, Move }
 import ./mat
 
@@ -38,6 +39,28 @@ pub spec fn is_blank(text: [u8]) -> Bool {
   every c in utf8_chars(text) { is_blank_char(c) }
 }
 
+pub spec fn without_blank_ends(chars: [Int]) -> [Int] {
+  first = chars.find_where(c => not is_blank_char(c)) else return []
+  last = chars.find_last_where(c => not is_blank_char(c)) else return []
+  chars[first..last + 1]
+}
+
+// A name from its first character that isn't a blank to its last.
+pub spec fn trimmed(name: [u8]) -> [u8] {
+  opaque
+
+  unicode.utf8_of_chars(without_blank_ends(utf8_chars(name)))
+}
+
+// Blanks around a move's or a dancer's name never make it another name.
+pub proof fn blanks_make_no_difference(before: [u8], name: [u8], after: [u8]) {
+  require is_utf8(before), is_utf8(name), is_blank(before), is_blank(after)
+  claim trimmed(before + (name + after)) == trimmed(name)
+
+  utf8_chars_join(name, after)
+  utf8_chars_join(before, name + after)
+}
+
 // Whether the line's first character that isn't a blank is #.
 pub spec fn is_comment(line: [u8]) -> Bool {
   utf8_chars(line).first_where(c => not is_blank_char(c)) == '#'
@@ -60,7 +83,8 @@ pub spec fn is_move(line: [u8]) -> Bool {
 // Whether the move has the line's name, trimmed and made safe to print, and the line's steps.
 pub spec fn is_written_as(move: Move, line: [u8]) -> Bool {
   line.cut(':') is (name, some(letters))
-    and name.trim().utf8() is some(written)
+    and trimmed(name).utf8() is some(written)
+    and written.size <= name.size
     and move.name.chars.remaining() == written.chars.remaining().map(shown)
     and move.steps == mat.spelled(letters)
 }

@@ -106,7 +106,7 @@ proof fn one_more_line(ended: [[u8]], line: [u8]) {
   claim are_good(ended + [line])
     == (are_good(ended) and log_notation.is_good(line, before.size > 0))
   claim if starts_turn(line) {
-    after == before + [log_notation.Danced { dancer: line[1..].trim(), steps: [] }]
+    after == before + [log_notation.Danced { dancer: notation.trimmed(line[1..]), steps: [] }]
   } else if before.last() is some(turn) {
     after
       == before[..before.size - 1]
