@@ -17,6 +17,7 @@ There are none. SPEC.md leaves the mat, the moves, the dancers and the scoring t
 11. Against twenty thousand moves, a contest of 100,000 turns of 400 steps takes seconds at most, and so does one turn of 50 million steps. Its memory may grow with the number of turns, but not with their steps.
 12. Putting a byte order mark in front of a dance, rehearsal or log that has none never changes my landings, score or ranking, or the mistake that's reported.
 13. Only one whole mark, at the very start, is skipped. A dance, rehearsal or log that doesn't begin with a mark is read from its first byte.
+14. Blanks before a comment, or around a name, never change my landings, score or ranking.
 
 ## Other rules
 - A book is UTF-8, even in its comments, or it's refused with a line's number, as in `line 3: the book isn't UTF-8`. A line is skipped if it has only blanks, or is a comment, whose first character that isn't a blank is #.
@@ -33,8 +34,8 @@ There are none. SPEC.md leaves the mat, the moves, the dancers and the scoring t
 - The scorecard lists the 10 moves that earned most, or `--top N`, with ties in the book's order. Its totals cover all the moves.
 - A name or a run of steps that's over 60 columns wide is printed whole on the scorecard or the ranking, and pushes the rest of its own line to the right. It doesn't widen its column.
 - Steps in a `--rehearsal` file earn nothing, and no move carries over from them into the dance. A dance's own opening is scored in full.
-- A log has no comments, and an `@` after white space is a mistake. A dancer's name is trimmed of a dance's white space, and is blank if it has only Unicode spaces or byte order marks.
-- A byte order mark in a dancer's name is part of it. Names that differ only in marks or control characters are different dancers, so two lines of a ranking can show the same name.
+- A log has no comments, and an `@` after white space is a mistake. No other blank may come before an `@` or among steps either.
+- Blanks are trimmed from both ends of a move's or a dancer's name, before its control characters are replaced. Names that differ only in the blanks or control characters inside them are different dancers, so two lines of a ranking can show the same name.
 - The message for a bad character in a log counts the steps on its own line, as a book's does. A line with several mistakes is reported for its first.
 - A contest's `--rehearsal` is a dance and not a log. Without one, `contest` doesn't renumber.
 - No two of the book, the rehearsal and the dance or log may be the same pipe, under any names. That's refused with exit code 2 before anything is read. They may share a file or a terminal.

@@ -131,7 +131,7 @@ fn parse_move(line: Str) -> Move {
   if steps.is_empty() { fail Problem.no_steps }
 
   // Names are printed on a terminal, so a book mustn't be able to send it control codes.
-  Move { name: printf.replace_control_chars(name.trim()), steps }
+  Move { name: printf.replace_control_chars(blanks.trim(name)), steps }
 }
 
 // Returns the move as a line of a book.

@@ -7,6 +7,7 @@
 // A line may hold any number of steps, so they're scored as they arrive, and only names are kept.
 part proofs/contest_log
 
+import ./blanks
 import ./book { line_breaks }
 import ./log_notation {
   are_good, are_scored, has_problem, is_bound_to_be_first, is_dance, is_first_bad_line, starts_turn,
@@ -198,7 +199,7 @@ fn LogReader.end_line(edit self) {
     name = bytes.utf8() else fail @bad_line(:not_utf8)
     if name.is_blank() { fail @bad_line(:no_name) }
     @end_turn()
-    @dancer = name.trim()
+    @dancer = blanks.trim(name)
   }
 
   @line_number += 1

@@ -525,10 +525,10 @@ test "a second mark, a later one or a part of one is a mistake in a log" with sc
   })
 }
 
-test "a mark in a dancer's name is part of it" with scenarios {
+test "a mark is only part of a dancer's name in its middle" with scenarios {
   with_tool(() => {
-    expect run_command("contest book", input: "{mark}@Ann\nqq\n@{mark}Ann\n")
-      == ranked(["    1  Ann        12  12", "    2  {mark}Ann         0  0"])
+    expect run_command("contest book", input: "{mark}@Ann\nqq\n@{mark}Ann\n@A{mark}nn")
+      == ranked(["    1  Ann        12  12 0", "    2  A{mark}nn         0  0"])
   })
 }
 
