@@ -27,7 +27,7 @@ pub fn first_other(text: [u8]) -> Char? {
 }
 
 pub fn trim(name: Str) -> Str {
-  claim result.bytes == notation.trimmed(name)
+  claim result.bytes == notation.trimmed(name) and result.size <= name.size
 
   spec kept = without_blank_ends(utf8_chars(name))
   var rest = name

@@ -10,7 +10,6 @@ import ./mat { Pad }
 import ./notation
 
 pub const line_breaks = ascii_set("\r\n")
-pub const byte_order_mark = "\u{feff}"
 
 pub type Steps = List<Pad> where it.size > 0
 pub data Move { name: Text, steps: Steps }
@@ -32,11 +31,11 @@ pub fn BadLine.message(self) -> Text {
 }
 
 pub fn parse(book: [u8]) -> List<Move> {
-  spec lines = notation.lines_of(notation.unmarked(book))
+  spec lines = notation.lines_of(book)
   claim if succeeds { notation.is_book_of(result, lines) }
   claim if fails BadLine(bad) { notation.is_first_bad_line(bad, lines) }
 
-  parse_lines(split_lines(skip_marks(book)))
+  parse_lines(split_lines(book))
 }
 
 // A book that's saved with any line ending reads as its copy with LF does.
@@ -52,10 +51,8 @@ pub proof fn endings_make_no_difference(
   claim if parse(with_lf) returns moves { parse(book) == moves }
   claim if parse(with_lf) fails bad { parse(book) fails other and other == bad }
 
-  if lines.size > 0 {
-    keeps_unmarked_lines(lines, last, ending)
-    keeps_unmarked_lines(lines, last, "\n")
-  }
+  keeps_lines(lines, last, ending)
+  keeps_lines(lines, last, "\n")
 }
 
 fn parse_lines(lines: [[u8]]) -> List<Move> {
@@ -77,12 +74,6 @@ fn parse_lines(lines: [[u8]]) -> List<Move> {
   }
 
   moves
-}
-
-// An editor may add a byte order mark to a book that already has one.
-fn skip_marks(book: [u8]) -> [u8] {
-  rest = book.strip_prefix(byte_order_mark) else return book
-  rest.strip_prefix(byte_order_mark) else rest
 }
 
 // A line ends with LF, CR LF or a lone CR. The prelude's `lines` only knows the first two.

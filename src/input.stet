@@ -1,7 +1,7 @@
 // Reads books, dances and logs from files or standard input.
 import io
 import system
-import ./book { Move, byte_order_mark }
+import ./book { Move }
 import ./contest_log { BadLine, LogReader, Turn }
 import ./log_notation { are_good, are_scored, is_first_bad_line, turns_in }
 import ./mat { Pad }
@@ -11,6 +11,8 @@ import ./referee { Referee }
 // A piece fits in the cache beside the table. A power of two would put all of a walk's lanes in the
 // same few sets of that cache.
 pub const piece_size = 72 * 1024
+
+const byte_order_mark = "\u{feff}"
 
 // The input could be read, but it has a mistake.
 pub data Invalid { source: Text, message: Text }

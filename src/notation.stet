@@ -3,12 +3,6 @@ import unicode
 import ./book { BadLine, Move }
 import ./mat
 
-// The book without the one or two byte order marks that it may begin with.
-pub spec fn unmarked(text: [u8]) -> [u8] {
-  if text.starts_with("\u{feff}\u{feff}") { return text[6..] }
-  if text.starts_with("\u{feff}") { text[3..] } else { text }
-}
-
 // A line ends at its first LF or CR, and CR LF is one line ending.
 pub spec fn lines_of(text: [u8]) -> [[u8]] {
   decreases text.size
