@@ -151,6 +151,30 @@ test "a move's line with a second colon is refused by every command" with scenar
   })
 }
 
+test "a move that's in the book twice is refused by every command" with scenarios {
+  command = each("judge book --repeats 1", "spot book", "contest book", "dance book --steps 10")
+  (text, message) = each(
+    (classics + classics, "line 4: the move repeats line 1"),
+    (
+      "# Mine\r\nTap: qq\r\nSlide: ed\r\n{mark}Tap : q q\nBad: x\n",
+      "line 4: the move repeats line 2",
+    ),
+  )
+
+  with_tool(() => {
+    write_file("book", text)
+    expect run_command(command, input: "qq qeda\n") == refusal(1, "book: {message}")
+  })
+}
+
+test "lines that share only a name, or only steps, each get credit" with scenarios {
+  with_tool(() => {
+    write_file("book", "Tap: qq\nKnock: qq\nTap: ed\ntap: qq\n")
+    expect run_command("spot book", input: "qq ed\n")
+      == CommandResult { stdout: "1-2 Tap\n1-2 Knock\n1-2 tap\n3-4 Tap\n" }
+  })
+}
+
 test "a byte that isn't UTF-8 doesn't hide the first bad line" with scenarios {
   with_tool(() => {
     write_file("book", concat(["A: q\rCaf", [0xe9], ": qq # was: qw"]))
