@@ -14,7 +14,15 @@ pub const line_breaks = ascii_set("\r\n")
 pub type Steps = List<Pad> where it.size > 0
 pub data Move { name: Text, steps: Steps }
 
-pub type Problem = not_utf8 | no_colon | extra_colon | no_name | no_steps | bad_step(mat.NotAPad)
+pub type Problem =
+  | not_utf8
+  | no_colon
+  | extra_colon
+  | no_name
+  | no_steps
+  | bad_step(mat.NotAPad)
+  | repeats(line_number: Int)
+
 pub data BadLine { line_number: Int, problem: Problem }
 
 pub fn BadLine.message(self) -> Text {
@@ -25,15 +33,28 @@ pub fn BadLine.message(self) -> Text {
     :no_name => "the move has no name"
     :no_steps => "the move has no steps"
     :bad_step(mistake) => mistake.message()
+    :repeats(earlier) => "the move repeats line {earlier}"
   }
 
   "line {@line_number}: {reason}"
 }
 
+spec fn are_different(moves: [Move]) -> Bool {
+  every at in 0..moves.size {
+    every earlier in 0..at { moves[earlier] != moves[at] }
+  }
+}
+
 pub fn parse(book: [u8]) -> List<Move> {
   spec lines = notation.lines_of(book)
-  claim if succeeds { notation.is_book_of(result, lines) }
+  claim if succeeds {
+    notation.is_book_of(result, lines) and notation.has_no_repeats(lines)
+  }
+
   claim if fails BadLine(bad) { notation.is_first_bad_line(bad, lines) }
+
+  // No move is paid twice.
+  claim if succeeds { are_different(result) }
 
   parse_lines(split_lines(book))
 }
@@ -56,8 +77,12 @@ pub proof fn endings_make_no_difference(
 }
 
 fn parse_lines(lines: [[u8]]) -> List<Move> {
-  claim if succeeds { notation.is_book_of(result, lines) }
+  claim if succeeds {
+    notation.is_book_of(result, lines) and notation.has_no_repeats(lines)
+  }
+
   claim if fails BadLine(bad) { notation.is_first_bad_line(bad, lines) }
+  claim if succeeds { are_different(result) }
 
   var moves = List<Move>()
   for index, line in lines {

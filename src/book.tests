@@ -121,3 +121,55 @@ test "a book is read as it was written, whatever ends its lines" (
     expect_read_as(start + saved(meant.map(line => (line, ending)), has_last_ending), meant)
   }
 }
+
+// A few names and runs of steps, so that lines often share one or both.
+table Name | written: Str   | shown: Str {
+  plain    | "Tap"          | "Tap"
+  padded   | "\u{feff}Tap " | "Tap"
+  lower    | "tap"          | "tap"
+  tab      | "T\tp"         | "T\u{fffd}p"
+  escape   | "T\u{1b}p"     | "T\u{fffd}p"
+  accent   | "\u{e9}"       | "\u{e9}"
+  combined | "e\u{301}"     | "e\u{301}"
+}
+
+table Run | written: Str | pads: List<Pad> {
+  short   | "q"          | [0]
+  long    | "qq"         | [0, 0]
+  spaced  | " q q "      | [0, 0]
+}
+
+type Entry = move(Name, Run) | commented(Name, Run) | no_steps(Name)
+
+test "a book is refused for its first repeat or other bad line" (entries: List<Entry>) {
+  var book = "", expected = List<Move?>()
+  for entry in entries {
+    book.add(match entry {
+      :move(name, run) => "{name.written}:{run.written}\n"
+      :commented(name, run) => "#{name.written}:{run.written}\n"
+      :no_steps(name) => "{name.written}:\n"
+    })
+  }
+
+  for index, entry in entries {
+    move: Move? = if entry is :move(name, run) {
+      Move { name: name.shown, steps: run.pads }
+    } else {
+      none
+    }
+
+    problem: Problem = if entry is :no_steps(_) {
+      :no_steps
+    } else if move is not none and expected.find(move) is some(earlier) {
+      :repeats(earlier + 1)
+    } else {
+      expected.push(move)
+      continue
+    }
+
+    expect parse(book) fails BadLine(bad) and bad == BadLine { line_number: index + 1, problem }
+    return
+  }
+
+  expect parse(book) == expected.filter_map(move => move)
+}

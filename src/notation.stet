@@ -97,10 +97,30 @@ pub spec fn is_book_of(moves: [Move], lines: [[u8]]) -> Bool {
     and every at in 0..moves.size { is_written_as(moves[at], kept[at]) }
 }
 
-// Whether this is the first bad line, and its problem is a second colon just if it has one.
+// Whether both lines give a move with the same name, as it's shown, and the same steps.
+pub spec fn is_same_move(line: [u8], other: [u8]) -> Bool {
+  not is_skipped(line)
+    and not is_skipped(other)
+    and any move: Move { is_written_as(move, line) and is_written_as(move, other) }
+}
+
+pub spec fn has_no_repeats(lines: [[u8]]) -> Bool {
+  every at in 0..lines.size {
+    every earlier in 0..at { not is_same_move(lines[earlier], lines[at]) }
+  }
+}
+
+// Whether this is the first bad line. Its problem is a repeat just if nothing else is wrong with it,
+// and a second colon just if it has one.
 pub spec fn is_first_bad_line(bad: BadLine, lines: [[u8]]) -> Bool {
   line = lines.get(bad.line_number - 1) else return false
-  not is_good(line)
-    and (every earlier in lines[..bad.line_number - 1] { is_good(earlier) })
-    and (bad.problem is :extra_colon) == (not is_comment(line) and line.count_of(':') > 1)
+  earlier = lines[..bad.line_number - 1]
+  (every other in earlier { is_good(other) })
+    and has_no_repeats(earlier)
+    and if bad.problem is :repeats(number) {
+      is_good(line) and earlier.get(number - 1) is some(first) and is_same_move(first, line)
+    } else {
+      not is_good(line)
+        and (bad.problem is :extra_colon) == (not is_comment(line) and line.count_of(':') > 1)
+    }
 }
