@@ -18,6 +18,7 @@ There are none. SPEC.md leaves the mat, the moves, the dancers and the scoring t
 12. Putting a byte order mark in front of a dance, rehearsal or log that has none never changes my landings, score or ranking, or the mistake that's reported.
 13. Only one whole mark, at the very start, is skipped. A dance, rehearsal or log that doesn't begin with a mark is read from its first byte.
 14. Blanks before a comment, or around a name, never change my landings, score or ranking.
+15. A book that's accepted never has the same name with the same steps twice.
 
 ## Other rules
 - A book is UTF-8, even in its comments, or it's refused with a line's number, as in `line 3: the book isn't UTF-8`. A line is skipped if it has only blanks, or is a comment, whose first character that isn't a blank is #.
@@ -26,7 +27,7 @@ There are none. SPEC.md leaves the mat, the moves, the dancers and the scoring t
 - Only a whole line can be a comment, and it may hold any number of colons. A name may have a # after its first character, and control characters in it are shown as U+FFFD.
 - A move's line with a second colon is reported as `more than one colon`, whatever else is wrong with it.
 - A move needs a name and at least one step. An empty book or dance is allowed, and scores 0.
-- Each line of a book is its own move, even if it repeats another's name or steps, and each gets credit.
+- A book's line with the same name, as it's shown, and the same steps as an earlier one is a mistake in every command, as in `line 4: the move repeats line 1`. Lines that share only a name, or only steps, each get credit.
 - A dance, a rehearsal or a log may begin with one byte order mark, which isn't a step or a line. A second mark, a later one or a part of one is a mistake, unless it's in a dancer's name.
 - Pads are lower-case letters. Any other character in a dance, apart from white space (a space, tab, LF, CR or form feed), is a mistake: `judge` scores nothing, and `spot` stops after listing what was landed before it.
 - `spot` lists landings by their last step, then longest first, then in the book's order. It prints them as the steps arrive, and only renumbers if it's given `--rehearsal`.

@@ -84,10 +84,13 @@ fn parse_lines(lines: [[u8]]) -> List<Move> {
   claim if fails BadLine(bad) { notation.is_first_bad_line(bad, lines) }
   claim if succeeds { are_different(result) }
 
-  var moves = List<Move>()
+  var moves = List<Move>(), line_numbers = Map<Move, Int>()
   for index, line in lines {
-    // The lines so far are good, and each that isn't skipped has become its move.
+    // The lines so far are good, and each that isn't skipped has become a move of its own.
     invariant notation.is_book_of(moves, lines[..index])
+    invariant notation.has_no_repeats(lines[..index]) and are_different(moves)
+    invariant every move in moves { line_numbers.has(move) }
+    invariant are_numbered(line_numbers, lines[..index])
 
     parsed = parse_line(line) catch found {
       // A colon isn't a step, so a move with two always fails. That outranks any other problem.
@@ -95,7 +98,13 @@ fn parse_lines(lines: [[u8]]) -> List<Move> {
       fail BadLine { line_number: index + 1, problem }
     }
 
-    if parsed is some(move) { moves.push(move) }
+    move = take parsed else continue
+    proof gives_one_move(line, move)
+    if line_numbers.put(move, index + 1) is some(earlier) {
+      fail BadLine { line_number: index + 1, problem: :repeats(earlier) }
+    }
+
+    moves.push(move)
   }
 
   moves

@@ -33,7 +33,7 @@ test "a name can be any length" {
 }
 
 test "a piece that lands many moves is listed a little at a time" {
-  moves = book.parse("A: q\n".repeat(10))
+  moves = book.parse("ABCDEFGHIJ".chars.map(name => "{name}: q\n").join(""))
   machine = Automaton.new(moves)
   table = Table.new(machine)
   lister = Lister.new(moves, table.chains(machine.chains))

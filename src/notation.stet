@@ -110,8 +110,8 @@ pub spec fn has_no_repeats(lines: [[u8]]) -> Bool {
   }
 }
 
-// Whether this is the first bad line. Its problem is a repeat just if nothing else is wrong with it,
-// and a second colon just if it has one.
+// Whether this is the first bad line. Its problem is a repeat just if nothing else is wrong with
+// it, and a second colon just if it has one.
 pub spec fn is_first_bad_line(bad: BadLine, lines: [[u8]]) -> Bool {
   line = lines.get(bad.line_number - 1) else return false
   earlier = lines[..bad.line_number - 1]

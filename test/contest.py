@@ -62,7 +62,7 @@ def check_nested_books():
     routine = run(f"dance book --steps {TURN_SIZE} --style wild").replace("\n", "")
     parts = [routine[at : at + size] for size in range(1, 60) for at in range(TURN_SIZE - size)]
     for moves, steps in [(parts[:20_000], routine), (["q"] * 20_000, "q" * TURN_SIZE)]:
-        save("nested", "".join(f"Part: {move}\n" for move in moves))
+        save("nested", "".join(f"Part {at}: {move}\n" for at, move in enumerate(moves)))
         check_many_turns("nested", [steps, steps[::-1]], 10, "--repeats 3")
 
 

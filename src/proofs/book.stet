@@ -1,4 +1,4 @@
-// Why a book has the same lines whichever line ending it's saved with.
+// Why a book has the same lines whichever line ending it's saved with, and no repeat is missed.
 part of book
 
 proof fn ends_a_line(line: [u8], ending: [u8], rest: [u8]) {
@@ -14,5 +14,31 @@ proof fn keeps_lines(lines: [[u8]], last: [u8], ending: [u8]) {
   if lines.size > 0 {
     keeps_lines(lines[1..], last, ending)
     ends_a_line(lines[0], ending, notation.saved(lines[1..], last, ending))
+  }
+}
+
+// Whether the map has just the moves of these lines, each with its line's number.
+spec fn are_numbered(numbers: Map<Move, Int>, lines: [[u8]]) -> Bool {
+  (every move, number in numbers {
+    lines.get(number - 1) is some(line)
+      and not notation.is_skipped(line)
+      and notation.is_written_as(move, line)
+  })
+    and every line in lines {
+      every move: Move {
+        if not notation.is_skipped(line) and notation.is_written_as(move, line) {
+          numbers.has(move)
+        }
+      }
+    }
+}
+
+proof fn gives_one_move(line: [u8], move: Move) {
+  require notation.is_written_as(move, line)
+  claim every other: Move {
+    if notation.is_written_as(other, line) { other == move }
+  } by {
+    prove utf8_chars(other.name) == utf8_chars(move.name)
+    utf8_back(other.name, move.name)
   }
 }
