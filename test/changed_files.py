@@ -1,6 +1,8 @@
 #!/usr/bin/env python3
 """Changes real files while the built program has them open."""
+import itertools
 import os
+import shutil
 import subprocess
 
 PROGRAM = os.environ["PROGRAM"]
@@ -27,6 +29,58 @@ def refusal(name):
     return 2, "", f"dancemat: {name}: the file changed while it was being read\n"
 
 
+def rewrite(text, later_ns):
+    """Saves over the steps, and sets their time itself, since a disk's clock may not have ticked."""
+    saved = os.stat("steps").st_mtime_ns + later_ns
+    save("steps", text)
+    os.utime("steps", ns=(saved, saved))
+
+
+def replace(text):
+    save("other", text)
+    os.rename("other", "steps")
+
+
+def run_changing(command, way, text, change):
+    """Gives the text by name or on standard input, which can be open for writing or partly read."""
+    skipped = "x" * (way == "partly read")
+    save("steps", skipped + text)
+    with open("steps", "rb+" if way == "writable" else "rb", buffering=0) as file:
+        file.read(len(skipped))
+        if way == "by name":
+            return run_held(f"{command} book steps --rehearsal held", change)
+        if way == "before the book":
+            return run_held(f"{command} held", change, CLASSICS, stdin=file)
+        return run_held(f"{command} book --rehearsal held", change, stdin=file)
+
+
+def check_every_way(command, way, text):
+    size = len(text) + (way == "partly read")
+    for change in [
+        lambda: rewrite("q" * (size + 1), 0),
+        lambda: rewrite("q" * (size // 2), 0 if size else 10**9),
+        lambda: rewrite("x" * size, 10**9),
+        lambda: rewrite("q" * size, -(10**9)),
+        lambda: (rewrite("x", 10**9), os.remove("steps")),
+    ]:
+        result = run_changing(command, way, text, change)
+        assert result == refusal("steps" if way == "by name" else "standard input"), (command, way, text, result)
+
+    # None of these changes the bytes that are still to be read.
+    answer = run_changing(command, way, text, lambda: None)
+    assert answer[0] == ("x" in text)
+    for change in [lambda: os.remove("steps"), lambda: replace("x"), lambda: os.chmod("steps", 0o600)]:
+        assert run_changing(command, way, text, change) == answer, (command, way, text)
+
+
+def check_finished_files():
+    """A book may change once it has been read."""
+    for command, text in [("judge", "qq qeda"), ("spot", "qq qeda"), ("contest", "@Ann\nqq")]:
+        answer = run_held(f"{command} book held", lambda: None, text)
+        shutil.copy("book", "spare")
+        assert answer[0] == 0 and run_held(f"{command} spare held", lambda: save("spare", "x"), text) == answer
+
+
 def check_corrections():
     for command, first, fixed in [
         ("contest", "@Ann\nqq\n@Bob\ned\n", "@Ann\nqq qeda\n@Bob\ned\n"),
@@ -40,3 +94,9 @@ def check_corrections():
 save("book", CLASSICS)
 os.mkfifo("held")
 check_corrections()
+check_finished_files()
+WAYS = ["by name", "redirected", "writable", "partly read", "before the book"]
+for command, way in itertools.product(["judge", "spot", "contest"], WAYS):
+    start = "@Ann\n" * (command == "contest")
+    for text in ["", start + "qq qeda\n", start + "qq x\n"]:
+        check_every_way(command, way, text)
