@@ -19,6 +19,7 @@ There are none. SPEC.md leaves the mat, the moves, the dancers and the scoring t
 13. Only one whole mark, at the very start, is skipped. A dance, rehearsal or log that doesn't begin with a mark is read from its first byte.
 14. Blanks before a comment, or around a name, never change my landings, score or ranking.
 15. A book that's accepted never has the same name with the same steps twice.
+16. Unless a change keeps a file's size and time, an answer with exit code 0 is that of one whole version of each file.
 
 ## Other rules
 - A book is UTF-8, even in its comments, or it's refused with a line's number, as in `line 3: the book isn't UTF-8`. A line is skipped if it has only blanks, or is a comment, whose first character that isn't a blank is #.
@@ -31,7 +32,9 @@ There are none. SPEC.md leaves the mat, the moves, the dancers and the scoring t
 - A dance, a rehearsal or a log may begin with one byte order mark, which isn't a step or a line. A second mark, a later one or a part of one is a mistake, unless it's in a dancer's name.
 - Pads are lower-case letters. Any other character in a dance, apart from white space (a space, tab, LF, CR or form feed), is a mistake: `judge` scores nothing, and `spot` stops after listing what was landed before it.
 - `spot` lists landings by their last step, then longest first, then in the book's order. It prints them as the steps arrive, and only renumbers if it's given `--rehearsal`.
-- A dance or a log in a regular file is read up to the size that it had when it was opened. To follow a live mat, use a pipe.
+- A book, rehearsal, dance or log in a regular file is refused with exit code 2 if its size or modification time changes between its being opened and the end of reading it. That outranks a mistake in that file, but not in one that's read before it. Deleting it, or renaming another over it, isn't a change.
+- A named dance or log is opened after the book is read, and before the rehearsal is. One on standard input counts as opened when the command starts, even if it's partly read or open for writing too.
+- The lines that `spot` printed before it refused a changed dance are all true of the version that it opened.
 - The scorecard lists the 10 moves that earned most, or `--top N`, with ties in the book's order. Its totals cover all the moves.
 - A name or a run of steps that's over 60 columns wide is printed whole on the scorecard or the ranking, and pushes the rest of its own line to the right. It doesn't widen its column.
 - Steps in a `--rehearsal` file earn nothing, and no move carries over from them into the dance. A dance's own opening is scored in full.

@@ -7,6 +7,7 @@ import ./log_notation { are_good, are_scored, is_first_bad_line, turns_in }
 import ./mat { Pad }
 import ./notation { lines_of }
 import ./referee { Referee }
+import ./source { Changed, Source }
 
 // A piece fits in the cache beside the table. A power of two would put all of a walk's lanes in the
 // same few sets of that cache.
@@ -52,10 +53,11 @@ pub fn refuse_shared_pipe(
 }
 
 pub fn read_book(path: Path) -> List<Move> {
-  reader = io.reader(path)
-  source = copy reader.name
-  bytes = reader.read_all()
-  book.parse(bytes) catch line { fail Invalid { source, message: line.message() } }
+  from = Source.open(path)
+  bytes = from.checked(() => from.reader().read_all())
+  book.parse(bytes) catch line {
+    fail Invalid { source: path.display(), message: line.message() }
+  }
 }
 
 // Where the text of a dance or a log begins, which is after one byte order mark if it has any.
@@ -137,6 +139,7 @@ pub fn read_log(take reader: io.Reader, take referee: Referee) -> List<Turn> {
 
 // A stream of steps. Each piece is decoded into the same buffer, so a dance can be any length.
 pub type Dance {
+  source: Source,
   reader: io.Reader,
   buffer: List<Pad>,
   pub readonly steps_read: Int = 0,
@@ -144,29 +147,35 @@ pub type Dance {
 }
 
 // Nothing is read yet, so a rehearsal can be read, or refused, before the dance arrives.
-pub fn Dance.new(take reader: io.Reader) -> Dance {
-  Dance { reader, buffer: List.filled(piece_size, Pad(0)) }
+pub fn Dance.new(take from: Source) -> Dance {
+  Dance { reader: from.reader(), source: from, buffer: List.filled(piece_size, Pad(0)) }
 }
 
 pub fn Dance.name(self) -> Str { @reader.name }
 
+pub fn Dance.into_source(take self) -> Source { take @source }
+
 // Returns where the unread part of a regular file begins and ends. Returns none for a stream, at
 // the end, or once a mistake has been read.
 pub fn Dance.unread_bytes(edit self) -> (Size, Size)? {
-  skip_mark(edit @reader)
+  @source.checked(() => skip_mark(edit @reader))
   (at, end) = (@reader.position(), try @reader.size())
   if at < end and @mistake is none { (at, end) } else { none }
 }
 
 // Returns the steps that have arrived, or none at the end. The steps before a mistake are returned
 // before it's reported, so that what's seen of a bad dance doesn't depend on how it was cut up.
-pub fn Dance.next_piece(edit self) -> edit [Pad]? fails io.Error | Invalid {
+pub fn Dance.next_piece(edit self) -> edit [Pad]? fails io.Error | Changed | Invalid {
   if @mistake is some(mistake) {
     fail Invalid { source: @reader.name, message: mistake.message() }
   }
 
-  skip_mark(edit @reader)
-  size = min(@reader.fill(1), piece_size)
+  // Each piece is checked, so `spot` never lists a landing from a later version of the file.
+  size = @source.checked(() => {
+    skip_mark(edit @reader)
+    min(@reader.fill(1), piece_size)
+  })
+
   if size == 0 { return none }
 
   count = mat.decode_into(@reader.buffered()[..size], edit @buffer) catch mistake {

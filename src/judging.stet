@@ -6,6 +6,7 @@ import ./layout { Table }
 import ./mat { NotAPad, Pad }
 import ./race
 import ./recording { Clip }
+import ./source { Changed }
 import ./tally { Stretch, Tally }
 
 // A file's stretches get shorter toward its end, so that the cores finish together.
@@ -19,27 +20,45 @@ type Job = time_tables | count(number: Size, Source)
 type Source = opening | bytes(at: Size, size: Size) | steps(List<Pad>)
 type Outcome = timed(Text) | counted(number: Size, Stretch)
 
-type Jobs { dance: Dance, unread: (Size, Size)?, shortest: Size, longest: Size, given: Size = 0 }
+type Unread = stream(Dance) | bytes(at: Size, end: Size)
+type Jobs { unread: Unread, shortest: Size, longest: Size, given: Size = 0 }
 
-// Counts the opening, which has been read from the dance, and then the rest of it. `file` is the
-// one that the dance reads, if there is one. Only tests pass `longest`, to cut a short dance into
-// many stretches.
+// Counts the opening, which has been read from the dance, and then the rest of it. Only tests pass
+// `longest`, to cut a short dance into many stretches.
 pub fn judge(
   built: Table,
   table: Table,
   opening: Clip,
   timed: Clip,
   take dance: Dance,
-  file: io.File?,
   longest: Size = longest_stretch,
 ) -> Verdict {
   name = copy dance.name()
-  unread = if file is none { none } else { dance.unread_bytes() }
+  (at, end) = dance.unread_bytes()
+    else return share_out(built, table, opening, timed, name, :stream(dance), none, longest)
 
+  // The cores read the rest of a regular file for themselves. It's checked once they've all
+  // stopped, so that a change outranks a mistake that any of them found.
+  from = dance.into_source()
+  from.checked(
+    () => share_out(built, table, opening, timed, name, :bytes(at, end), from.file, longest)
+  )
+}
+
+fn share_out(
+  built: Table,
+  table: Table,
+  opening: Clip,
+  timed: Clip,
+  name: Str,
+  take unread: Unread,
+  file: io.File?,
+  longest: Size,
+) -> Verdict {
   // Each stretch has a count for each landing row, so it has to be long enough to repay those.
   shortest = max(shortest_stretch, 4 * table.landing_rows())
   (verdict, _) = cores.fold_stream(
-    Jobs { dance, unread, shortest, longest },
+    Jobs { unread, shortest, longest },
     Jobs.next,
     :any_order,
     Verdict { tally: Tally.new(table) },
@@ -58,26 +77,29 @@ pub fn judge(
   verdict
 }
 
-fn Jobs.next(edit self) -> Job? fails io.Error | Invalid {
+fn Jobs.next(edit self) -> Job? fails io.Error | Changed | Invalid {
   @given += 1
   if @given == 1 { return :time_tables }
   :count(@given - 2, if @given == 2 { :opening } else { try @next_source() })
 }
 
 fn Jobs.next_source(edit self) -> Source? {
-  // A stream has to be read in order, so its stretches are handed over in memory.
-  some((at, end)) = @unread else {
-    steps = @dance.read_ahead(min(2 * @shortest, @longest))
-    return if steps.is_empty() { none } else { :steps(steps) }
+  match edit @unread {
+    // A stream has to be read in order, so its stretches are handed over in memory.
+    :stream(dance) => {
+      steps = dance.read_ahead(min(2 * @shortest, @longest))
+      if steps.is_empty() { none } else { :steps(steps) }
+    }
+    :bytes(at, end) => {
+      left = end - at
+      if left == 0 { return none }
+
+      share = left / (cores.count() * stretches_per_core)
+      size = min(max(share, @shortest), min(left, @longest))
+      at += size
+      :bytes(at - size, size)
+    }
   }
-
-  left = end - at
-  if left == 0 { return none }
-
-  share = left / (cores.count() * stretches_per_core)
-  size = min(max(share, @shortest), min(left, @longest))
-  @unread = (at + size, end)
-  :bytes(at, size)
 }
 
 fn count(table: Table, source: Source, opening: Clip, file: io.File?) -> Stretch {

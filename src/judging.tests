@@ -1,11 +1,13 @@
-import system { FakeDisk }
+import system { FakeDisk, FakeStdin }
+import tasks
 import ./automaton { Automaton }
 import ./book { Move }
 import ./mat
 import ./plain
 import ./recording { Recording }
+import ./source { Waiting }
 
-with Fs, Disk, FileInfo, FileControl = FakeDisk.new()
+with Fs, Disk, FileInfo, FileControl = FakeDisk.new(), Stdin = FakeStdin.new([])
 
 // A reader's first piece is 4 KB, so that's the opening unless it's to be empty.
 fn judged(
@@ -18,19 +20,11 @@ fn judged(
   machine = Automaton.new(moves)
   table = Table.new(machine)
   Fs.files["dance"] = copy text.bytes
-  file = io.open("dance")
-  var dance = Dance.new(file.reader())
+  Stdin.input = copy text.bytes
+  var dance = Dance.new(Waiting.new(if is_stream { none } else { "dance" }).open())
   opening = Recording.read(edit dance, Int(has_opening))
-  shared: io.File? = if is_stream { none } else { io.open("dance") }
-  tally = judge(
-    table,
-    table,
-    opening.clip(0, opening.size()),
-    opening.clip(0, 0),
-    dance,
-    shared,
-    longest,
-  ).tally
+  tally =
+    judge(table, table, opening.clip(0, opening.size()), opening.clip(0, 0), dance, longest).tally
   (tally.steps, table.chains(machine.chains).count_landings(tally.visits))
 }
 
@@ -89,4 +83,21 @@ test "the cores may finish in any order" {
 test "a file that becomes shorter is refused" {
   Fs.files["dance"] = copy "qwe".bytes
   expect input.each_piece(io.open("dance"), 1, 3, _ => {}) fails io.Error { reason: :busy, .. }
+}
+
+test "a file that changes after its opening is refused, whatever its stretches then hold" {
+  table = Table.new(Automaton.new(book.parse("A: qq")))
+  Fs.write_file("dance", "q".repeat(9000))
+  var dance = Dance.new(Waiting.new("dance").open())
+  opening = Recording.read(edit dance, 1)
+  _ = tasks.sleep(1s)
+  Fs.write_file("dance", each("w", "x").repeat(each(5000, 9000, 9001)))
+  expect judge(
+    table,
+    table,
+    opening.clip(0, opening.size()),
+    opening.clip(0, 0),
+    dance,
+    500,
+  ) fails Changed { name: "dance" }
 }

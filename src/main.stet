@@ -1,5 +1,5 @@
 // The command line of dancemat. It exits with 1 for a mistake in a book, a dance or a log, and with
-// 2 for a wrong option or a file or stream that fails.
+// 2 for a wrong option, a file or stream that fails, or a file that changes while it's read.
 import cli
 import io
 import system
@@ -17,6 +17,7 @@ import ./recording { Clip, Recording }
 import ./referee { Referee }
 import ./rehearsal { Rehearsal }
 import ./scoring { Limit, Scorecard }
+import ./source { Source, Waiting }
 import ./spotting
 
 const steps_per_line = 80
@@ -90,7 +91,7 @@ fn build(moves: [Move]) -> (Table, Chains) {
 fn rehearse(built: Table, path: Path) -> Table {
   claim if succeeds { result.machine == built.machine }
 
-  var dance = Dance.new(io.reader(path)), rehearsal = Rehearsal.new(built)
+  var dance = Dance.new(Source.open(path)), rehearsal = Rehearsal.new(built)
   while dance.next_piece() is some(piece) { rehearsal.feed(piece) }
   rehearsal.renumbered()
 }
@@ -112,10 +113,10 @@ fn judge(options: Judge) {
   }
 
   input.refuse_shared_pipe(options.book.path(), options.rehearsal?.path(), options.dance?.path())
+  waiting = Waiting.new(options.dance?.path())
   moves = input.read_book(options.book.path())
   (built, chains) = build(moves)
-  file = if options.dance is some(named) { io.open(named.path()) } else { io.open_stdin() }
-  var dance = Dance.new(if file is some(opened) { opened.reader() } else { io.stdin() })
+  var dance = Dance.new(waiting.open())
   from_file = options.rehearsal.map(named => rehearse(built, named.path()))
 
   // With no rehearsal, the first fifth of the opening serves as one. Those steps aren't timed,
@@ -128,7 +129,7 @@ fn judge(options: Judge) {
   by_row = table.chains(chains)
   (before, after) = (built.without_states(), table.without_states())
   (whole, timed) = (opening.clip(0, opening.size()), opening.clip(rehearsed, sample_size))
-  Verdict { tally, timing } = judging.judge(before, after, whole, timed, dance, file)
+  Verdict { tally, timing } = judging.judge(before, after, whole, timed, dance)
   landings = by_row.count_landings(tally.visits)
   card = Scorecard.new(moves, landings, tally.steps, options.repeats)
   io.with_stdout(add => add(card.text(options.top)))
@@ -137,9 +138,10 @@ fn judge(options: Judge) {
 
 fn spot(options: Spot) {
   input.refuse_shared_pipe(options.book.path(), options.rehearsal?.path(), options.dance?.path())
+  waiting = Waiting.new(options.dance?.path())
   moves = input.read_book(options.book.path())
   (built, chains) = build(moves)
-  dance = Dance.new(io.reader_or_stdin(options.dance?.path()))
+  dance = Dance.new(waiting.open())
   table = if options.rehearsal is some(named) { rehearse(built, named.path()) } else { built }
   spotting.spot(table, Lister.new(moves, table.chains(chains)), dance)
 }
@@ -151,12 +153,16 @@ fn contest(options: Contest) {
     options.log?.path(),
     :log,
   )
+  waiting = Waiting.new(options.log?.path())
   moves = referee.in_chain_order(input.read_book(options.book.path()))
   (built, chains) = build(moves)
-  log = io.reader_or_stdin(options.log?.path())
+  log = waiting.open()
   table = if options.rehearsal is some(named) { rehearse(built, named.path()) } else { built }
   by_row = table.chains(chains)
-  turns = input.read_log(log, Referee.new(moves, table, by_row, options.repeats))
+  turns = log.checked(() => {
+    input.read_log(log.reader(), Referee.new(moves, table, by_row, options.repeats))
+  })
+
   io.with_stdout(add => add(ranking.text(ranking.rank(turns, options.best))))
 }
 
@@ -203,6 +209,7 @@ fn main() -> u8 {
       input.Invalid(invalid) => report(1, "{invalid.source}: {invalid.message}")
       automaton.TooManyStates(_) => report(1, "the book needs more than 2^32 states")
       input.SharedPipe(pipe) => report(2, pipe.message())
+      source.Changed(file) => report(2, file.message())
       io.Error(failure) => report(2, failure.unquoted())
     }
   }

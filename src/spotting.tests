@@ -3,6 +3,7 @@ import ./automaton { Automaton }
 import ./book { Move }
 import ./mat
 import ./plain
+import ./source { Source }
 
 with Fs, Disk, FileInfo, FileControl = FakeDisk.new(), Stdout, Console = FakeStdout.new()
 
@@ -10,7 +11,12 @@ fn spot_text(moves: [Move], text: Str, batch: Size) {
   machine = Automaton.new(moves)
   table = Table.new(machine)
   Fs.files["dance"] = copy text.bytes
-  spot(table, Lister.new(moves, table.chains(machine.chains)), Dance.new(io.reader("dance")), batch)
+  spot(
+    table,
+    Lister.new(moves, table.chains(machine.chains)),
+    Dance.new(Source.open("dance")),
+    batch,
+  )
 }
 
 test "cores print the pieces in order, however many batches each takes" (seed: Int, batch: u16) {

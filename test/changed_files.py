@@ -2,11 +2,12 @@
 """Changes real files while the built program has them open."""
 import itertools
 import os
-import shutil
 import subprocess
 
 PROGRAM = os.environ["PROGRAM"]
 CLASSICS = "Box Step: qeda\nSlide: ed\nDouble Tap: qq\n"
+PIPES = {"stdout": subprocess.PIPE, "stderr": subprocess.PIPE, "text": True}
+WAYS = ["by name", "redirected", "writable", "partly read", "before the book"]
 
 
 def save(path, text):
@@ -16,8 +17,7 @@ def save(path, text):
 
 def run_held(arguments, change, text="qq", **stdin):
     """Makes the change once the program has opened the pipe `held`, and then sends it the text."""
-    pipes = {"stdout": subprocess.PIPE, "stderr": subprocess.PIPE, "text": True}
-    with subprocess.Popen(["timeout", "20", PROGRAM, *arguments.split()], **pipes, **stdin) as program:
+    with subprocess.Popen(["timeout", "20", PROGRAM, *arguments.split()], **PIPES, **stdin) as program:
         with open("held", "w") as held:
             change()
             held.write(text)
@@ -73,14 +73,6 @@ def check_every_way(command, way, text):
         assert run_changing(command, way, text, change) == answer, (command, way, text)
 
 
-def check_finished_files():
-    """A book may change once it has been read."""
-    for command, text in [("judge", "qq qeda"), ("spot", "qq qeda"), ("contest", "@Ann\nqq")]:
-        answer = run_held(f"{command} book held", lambda: None, text)
-        shutil.copy("book", "spare")
-        assert answer[0] == 0 and run_held(f"{command} spare held", lambda: save("spare", "x"), text) == answer
-
-
 def check_corrections():
     for command, first, fixed in [
         ("contest", "@Ann\nqq\n@Bob\ned\n", "@Ann\nqq qeda\n@Bob\ned\n"),
@@ -91,12 +83,36 @@ def check_corrections():
         assert result == refusal("steps"), result
 
 
+def check_finished_files(command, start):
+    """A book or a rehearsal may change once it has been read."""
+    save("moves", CLASSICS)
+    save("warmup", "qq")
+    with subprocess.Popen([PROGRAM, command, "moves", "--rehearsal", "warmup"], stdin=subprocess.PIPE, **PIPES) as program:
+        # This is more than a pipe holds, so the program has to have started on it.
+        program.stdin.write(start + " " * 2**22)
+        save("moves", "x")
+        save("warmup", "x")
+        stdout, _ = program.communicate("qq", timeout=20)
+    assert program.returncode == 0 and ("1-2 Double Tap" in stdout or " 12\n" in stdout)
+
+
+def check_lines_already_printed():
+    """`spot` is held up by its output, far from the end of the dance."""
+    save("steps", "q" * 50_000_000)
+    with subprocess.Popen(["timeout", "20", PROGRAM, "spot", "book", "steps"], **PIPES) as program:
+        lines = [program.stdout.readline()]
+        with open("steps", "r+") as file:
+            file.write("ed" * 25_000_000)
+        lines += program.stdout
+        assert (program.wait(), "", program.stderr.read()) == refusal("steps")
+    assert all(line == f"{at}-{at + 1} Double Tap\n" for at, line in enumerate(lines, 1))
+
+
 save("book", CLASSICS)
 os.mkfifo("held")
 check_corrections()
-check_finished_files()
-WAYS = ["by name", "redirected", "writable", "partly read", "before the book"]
-for command, way in itertools.product(["judge", "spot", "contest"], WAYS):
-    start = "@Ann\n" * (command == "contest")
-    for text in ["", start + "qq qeda\n", start + "qq x\n"]:
+check_lines_already_printed()
+for command, start in [("judge", ""), ("spot", ""), ("contest", "@Ann\n")]:
+    check_finished_files(command, start)
+    for way, text in itertools.product(WAYS, ["", start + "qq qeda\n", start + "qq x\n"]):
         check_every_way(command, way, text)
