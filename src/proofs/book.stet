@@ -38,7 +38,13 @@ proof fn gives_one_move(line: [u8], move: Move) {
   claim every other: Move {
     if notation.is_written_as(other, line) { other == move }
   } by {
-    prove utf8_chars(other.name) == utf8_chars(move.name)
-    utf8_back(other.name, move.name)
+    same_chars_are_one_name(other.name, move.name)
   }
+}
+
+proof fn same_chars_are_one_name(name: Str, other: Str) {
+  require name.chars.remaining() == other.chars.remaining()
+  claim name == other
+
+  utf8_back(name, other)
 }
