@@ -47,4 +47,4 @@ There are none. SPEC.md leaves the mat, the moves, the dancers and the scoring t
 - The timing's cache lines are those of the transitions that the timed steps read. They describe the table's layout, so they change when it does.
 - A made-up book never repeats a name or a run of steps. The same options always give the same book or dance.
 - A book whose automaton needs more than 2^32 states is refused.
-- The exit code is 1 for a mistake in a book, a dance or a log, and 2 for a wrong option or a file or stream that fails. Standard error is the exception: if the timing can't be written there, the code is still 0.
+- The exit code is 1 for a mistake in a book, a dance or a log, and 2 for a wrong option, a file or stream that fails, or a file that changes. Standard error is the exception: if the timing can't be written there, the code is still 0.

@@ -18,10 +18,16 @@ A book has a name, a colon and steps on each line. A name can't hold a colon, so
 more than one is refused. A line ends with LF, CR LF or a lone CR, in any mixture, and the last line
 needs no ending.
 
+A *blank* is any of Unicode's white space, U+200B to U+200D, U+2060 or a byte order mark. A book's line
+is skipped if it has only blanks, or if its first character that isn't a blank is `#`. Blanks are
+trimmed from both ends of a move's or a dancer's name, and those in the middle stay.
+
+A line with the same name, as it's shown, and the same steps as an earlier one is refused, as in
+`line 4: the move repeats line 1`. Lines that share only a name, or only steps, each get credit.
+
 A dance, a rehearsal or a contest's log may begin with one byte order mark (the bytes EF BB BF), which
 some editors add. It's skipped, in a file or on standard input, and isn't counted as a step or a line.
-A second mark or a later one is a mistake, unless it's in a dancer's name, where it's part of the name.
-A book may begin with a mark too.
+A second mark or a later one is a mistake, unless it's in a dancer's name, where it's a blank like any other.
 
 A move is worth a point for each step, and a point for each row and column crossed from one step to
 the next. It earns that every time it's landed, and each different move earns a bonus of 10.
@@ -75,6 +81,21 @@ a place, as in 1, 2, 2, 4, and are listed in the order of their first turns.
 A step before the first turn, a name that's blank or isn't UTF-8, and any other character that a dance
 can't hold are mistakes. Then nobody is ranked, the exit code is 1, and the message gives the log's
 first bad line.
+
+## Joined and edited files
+
+A book, rehearsal, dance or log in a regular file, even on standard input, is refused if its size or
+modification time changes between its being opened and the end of reading it. That outranks any mistake
+in the file. The exit code is 2, the message is like `log.txt: the file changed while it was being read`,
+and standard output is empty, except for lines that `spot` had already printed. A file that's deleted,
+or has another renamed over it, is still read as it was.
+
+These limits can change a score with no warning:
+- A book's line that starts with `#` is a comment, even `#1 Hit: qq`.
+- All of a log's line after its first `@` is the name, even steps or another `@`.
+- Two encodings of one accent make two names.
+- Files should end with a line ending before they're joined, or two lines become one.
+- A change that keeps a file's size and time goes unnoticed. A file that's still being written needs a pipe.
 
 ## At full size
 
@@ -135,6 +156,7 @@ their steps.
 - src/spotting.stet has the cores make `spot`'s lines with src/listing.stet, and prints them in order.
 - src/contest_log.stet reads a log as it arrives, src/referee.stet scores each turn without going over
   every move that it landed, and src/ranking.stet ranks the dancers.
+- src/source.stet opens what's read, and notices a file that changes meanwhile.
 - src/matching.stet says what it means to land a move, and src/notation.stet and src/log_notation.stet
   what a book's and a log's text mean, for the claims. src/proofs/ has their lemmas.
 
@@ -147,10 +169,15 @@ Reading:
   line's steps and its name, trimmed and with any control characters replaced. If there's a bad line,
   the book is refused with the first one's number, and otherwise it never is. The reason given is a
   second colon exactly when that line has one and isn't a comment.
+- **Repeated moves.** A book that's accepted never has the same name with the same steps twice. A line
+  that repeats another is a bad line, and if nothing else is wrong with it, the reason is that earlier line.
+- **Blanks.** A book's line is a comment whatever blanks come before its `#`. A move's or a dancer's name
+  runs from its first character that isn't a blank to its last, so blanks around it never make it another
+  name (`blanks_make_no_difference` in src/notation.stet).
 - **A book's line endings.** It gives the same moves, or the same mistake on the same line, whether
   it's saved with LF, CR LF or CR (`endings_make_no_difference` in src/book.stet).
-- **A byte order mark.** One whole mark at the very start is skipped, however its bytes arrive, and
-  nothing else is. That `judge`, `spot` and a rehearsal skip it before they read steps is only tested.
+- **A byte order mark.** One whole mark at the very start of a dance or a log is skipped, however its bytes
+  arrive, and nothing else is. That `judge`, `spot` and a rehearsal skip it before they read steps is only tested.
 - **Steps.** A text gives the same steps wherever it's cut into pieces. It's refused exactly when it has
   a mistake, and then gives the steps before the first one.
 - **A log.** However it arrives, each turn is read once and in order, with its dancer's trimmed name
@@ -192,12 +219,14 @@ The table and its speed:
 
 The code that connects these parts is mostly just tested, and so is all that's printed. These are only tested:
 - Opening files and pipes, and reading a book or a dance from one.
+- Refusing a file that changes. A simulation saves over one before each of a command's file operations,
+  and a script changes real ones, by name and on standard input.
 - Handing every part of a dance to a core once, with its place in the dance. So are flagging the parts
   that have a mistake, and which mistake `judge` reports.
 - Passing on `--repeats` and `--best`, the moves and their counts to the scorecard, a log's turns to the
   ranking, and the right tables and steps to the timing.
 - The rest of a scorecard, and the printing of a SCORE, a ranking or a mistake and its line's number.
-- Which reason is given for a book's bad line, apart from a second colon.
+- Which reason is given for a book's bad line, apart from a second colon or a repeat.
 - The made-up books and dancers, and the speed.
 
 `judge` and `spot` are compared from end to end with trying every move at every position, on generated

@@ -1,5 +1,8 @@
 # Reviews
 
+The owner has settled all seven questions below. 1, 5, 7 and the no-break space in 3 are fixed, and README.md
+gives the rest as limits.
+
 ## 2027-01-07, of 2fa4efb
 
 **No bug found.**
