@@ -33,13 +33,14 @@ pub spec fn is_blank(text: [u8]) -> Bool {
   every c in utf8_chars(text) { is_blank_char(c) }
 }
 
+// The characters from the first that isn't a blank to the last.
 pub spec fn without_blank_ends(chars: [Int]) -> [Int] {
   first = chars.find_where(c => not is_blank_char(c)) else return []
   last = chars.find_last_where(c => not is_blank_char(c)) else return []
   chars[first..last + 1]
 }
 
-// A name from its first character that isn't a blank to its last.
+// A move's or a dancer's name, given all that was written for it.
 pub spec fn trimmed(name: [u8]) -> [u8] {
   opaque
 
@@ -51,6 +52,7 @@ pub proof fn blanks_make_no_difference(before: [u8], name: [u8], after: [u8]) {
   require is_utf8(before), is_utf8(name), is_blank(before), is_blank(after)
   claim trimmed(before + (name + after)) == trimmed(name)
 
+  // The characters are those of the three parts, in order.
   utf8_chars_join(name, after)
   utf8_chars_join(before, name + after)
 }
