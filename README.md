@@ -27,7 +27,7 @@ A line with the same name, as it's shown, and the same steps as an earlier one i
 
 A dance, a rehearsal or a contest's log may begin with one byte order mark (the bytes EF BB BF), which
 some editors add. It's skipped, in a file or on standard input, and isn't counted as a step or a line.
-A second mark or a later one is a mistake, unless it's in a dancer's name, where it's a blank like any other.
+A second mark, a later one or a part of one is a mistake, but a mark in a dancer's name is a blank like any other.
 
 A move is worth a point for each step, and a point for each row and column crossed from one step to
 the next. It earns that every time it's landed, and each different move earns a bonus of 10.
@@ -96,6 +96,15 @@ These limits can change a score with no warning:
 - Two encodings of one accent make two names.
 - Files should end with a line ending before they're joined, or two lines become one.
 - A change that keeps a file's size and time goes unnoticed. A file that's still being written needs a pipe.
+- On a system without /dev/stdin, a change to a partly read or writable standard input goes unnoticed.
+
+## Exit codes
+
+| Code | Meaning |
+|-|-|
+| 0 | The command did its job. |
+| 1 | A book, a dance, a rehearsal or a log has a mistake, and the message says where. |
+| 2 | An option is wrong, a file or stream failed, two inputs are the same pipe, or a file changed while it was being read. |
 
 ## At full size
 
