@@ -2,6 +2,7 @@ import system { FakeDisk, FakeStdin }
 import tasks
 import ./automaton { Automaton }
 import ./book { Move }
+import ./fixtures { not_a_pad }
 import ./mat
 import ./plain
 import ./recording { Recording }
@@ -44,7 +45,7 @@ test "cores that share a dance count what trying every move does" (
 test "the first mistake is reported, whichever stretch it's in" {
   before = each(0, 1, 2047, 2048, 2500, 7000)
   text = "q\n".repeat(before) + "x" + "q\n".repeat(500) + "y"
-  message = "step {before + 1} is 'x', but the pads are q, w, e, a, s and d"
+  message = not_a_pad(before + 1, "'x'")
   _ = judged(
     book.parse("A: qqq"),
     text,
@@ -67,7 +68,7 @@ test "a byte order mark is only skipped at the start, and never at a stretch's" 
   // These put a second mark at the start of a stretch or a piece, and across two.
   before = each(0, 499, 500, 4092, 4093, 4593)
   text = "\u{feff}" + "q".repeat(before) + "\u{feff}qq"
-  message = "step {before + 1} is byte 0xef, but the pads are q, w, e, a, s and d"
+  message = not_a_pad(before + 1, "byte 0xef")
   expect judged(moves, text, has_opening, is_stream, 500) fails Invalid(invalid)
     and invalid.message == message
 }

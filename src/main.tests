@@ -3,30 +3,16 @@ import sim
 import tasks
 import server/scenarios { CommandResult, becomes_true, run_command, start_command, write_file }
 import ./book
+import ./fixtures { not_a_pad }
 import ./plain
 
-const book_text = "# Three moves\nLong: qwqe\nInner: wq\nTap: qq\n"
+// In this book and dance, one move is tucked inside another, and one overlaps itself.
 const classics = "Box Step: qeda\nSlide: ed\nDouble Tap: qq\n"
-const dance_text = "qq qw\nqe\n"
+const dance_text = "qq qe\nda\n"
 const mark = "\u{feff}"
 
+// These are what `judge` and `spot` print for them.
 const scorecard = """
-  Steps danced           6
-  Moves landed           4
-  Different moves   3 of 3
-  Points for moves      15
-  Variety bonus         30
-  SCORE                 45
-
-  Move   Steps  Worth  Landed  Points
-  Long   qwqe       8       1       8
-  Tap    qq         2       2       4
-  Inner  wq         3       1       3
-
-  """
-
-// This is for the dance "qq qeda".
-const classics_card = """
   Steps danced           6
   Moves landed           4
   Different moves   3 of 3
@@ -41,8 +27,10 @@ const classics_card = """
 
   """
 
+const landings = "1-2 Double Tap\n2-3 Double Tap\n4-5 Slide\n3-6 Box Step\n"
+
 fn with_tool(scene: fn()) {
-  scenarios.run(main, autostart: false, files: [("book", book_text), ("dance", dance_text)], scene)
+  scenarios.run(main, autostart: false, files: [("book", classics), ("dance", dance_text)], scene)
 }
 
 fn judged(card: Str) -> CommandResult {
@@ -57,7 +45,7 @@ test "judge scores a dance from a file or standard input" with scenarios {
   with_tool(() => {
     expect run_command("judge book dance") == judged(scorecard)
     expect run_command("judge book", input: dance_text) == judged(scorecard)
-    expect run_command("judge book dance --top 1").stdout.ends_with("1       8\n")
+    expect run_command("judge book dance --top 1").stdout.ends_with("1       9\n")
   })
 }
 
@@ -78,7 +66,6 @@ test "only a move's first landings earn points, if repeats are limited" with sce
     """
 
   with_tool(() => {
-    write_file("book", classics)
     expect run_command("judge book --repeats 2", input: "qqqqqqqqqq qeda\n") == judged(card)
   })
 }
@@ -103,8 +90,7 @@ test "an empty dance or an empty book scores nothing" with scenarios {
 test "a mistake is reported with its place, and nothing is scored" with scenarios {
   with_tool(() => {
     write_file("bad", "q\n".repeat(50_000) + "x")
-    expect run_command("judge book bad")
-      == refusal(1, "bad: step 50001 is 'x', but the pads are q, w, e, a, s and d")
+    expect run_command("judge book bad") == refusal(1, "bad: " + not_a_pad(50001, "'x'"))
     write_file("bad", "A: q\nB:\n")
     expect run_command("judge bad dance") == refusal(1, "bad: line 2: the move has no steps")
     write_file("bad", [0xff])
@@ -117,10 +103,9 @@ test "a mistake is reported with its place, and nothing is scored" with scenario
 test "a book's lines may end with a lone carriage return" with scenarios {
   with_tool(() => {
     write_file("book", "Box Step: qeda\rSlide: ed\rDouble Tap: qq\r")
-    expect run_command("judge book", input: "qq qeda\n") == judged(classics_card)
+    expect run_command("judge book", input: "qq qeda\n") == judged(scorecard)
     write_file("book", "# My book\rBox Step: qeda\rSlide: ed\rDouble Tap: qq")
-    expect run_command("spot book", input: "qq qeda\n")
-      == CommandResult { stdout: "1-2 Double Tap\n2-3 Double Tap\n4-5 Slide\n3-6 Box Step\n" }
+    expect run_command("spot book", input: "qq qeda\n") == CommandResult { stdout: landings }
     write_file(
       "book",
       "\u{feff}# Note: saved at 10:30\r\n\rTap #1: qq\r  # was: qw: no\nSlide : e d\r\n",
@@ -234,15 +219,14 @@ test "blanks around a move's name aren't part of it" with scenarios {
 
 test "spot lists each landing as it ends, longest first" with scenarios {
   with_tool(() => {
-    expect run_command("spot book dance")
-      == CommandResult { stdout: "1-2 Tap\n2-3 Tap\n4-5 Inner\n3-6 Long\n" }
+    expect run_command("spot book dance") == CommandResult { stdout: landings }
   })
 }
 
 test "spot lists what was landed before a mistake" with scenarios {
   with_tool(() => {
     result = run_command("spot book", input: "qq!qq")
-    expect result.exit_code == 1 and result.stdout == "1-2 Tap\n"
+    expect result.exit_code == 1 and result.stdout == "1-2 Double Tap\n"
   })
 }
 
@@ -264,17 +248,17 @@ test "both commands agree with trying every move at every position" (seed: Int) 
 
 test "a rehearsal earns nothing, and no move carries over from it" with scenarios {
   with_tool(() => {
-    write_file("warmup", "qwqe qq")
+    write_file("warmup", "qeda qq")
     expect run_command("judge book dance --rehearsal warmup") == judged(scorecard)
     write_file("warmup", "q?")
     expect run_command("judge book dance --rehearsal warmup")
-      == refusal(1, "warmup: step 2 is '?', but the pads are q, w, e, a, s and d")
+      == refusal(1, "warmup: " + not_a_pad(2, "'?'"))
   })
 }
 
 test "the table is timed on steps that it wasn't rehearsed on" with scenarios {
   with_tool(() => {
-    write_file("long", "qwqe".repeat(5000))
+    write_file("long", "qeda".repeat(5000))
     expect run_command("judge book long").stderr.contains("Timing of 16,000 steps")
     expect run_command("judge book long --rehearsal dance").stderr
       .contains("Timing of 20,000 steps")
@@ -316,7 +300,6 @@ test "contest ranks the dancers in a file or standard input" with scenarios {
   log = "@Ann\nqq qe\nda\n@Bob\ned\n@Ann\nqq\n@Ann\nqeda\n"
   expected = ranked(["    1  Ann        78  46 (12) 32", "    2  Bob        13  13"])
   with_tool(() => {
-    write_file("book", classics)
     write_file("log", log)
     expect run_command("contest book log --best 2") == expected
     expect run_command("contest book --best 2", input: log) == expected
@@ -330,7 +313,6 @@ test "a tie goes to the best single turn, or else the place is shared" with scen
     + "q".repeat(600)
     + "\n@Eve"
   with_tool(() => {
-    write_file("book", classics)
     expect run_command("contest book", input: log) == ranked([
       "    1  Ann     1,208  1,208",
       "    2  Bob        24  24",
@@ -346,7 +328,6 @@ test "a tie goes to the best single turn, or else the place is shared" with scen
 test "blanks around a name don't split a dancer, but those inside it tell two apart"
     with scenarios {
   with_tool(() => {
-    write_file("book", classics)
     expect run_command("contest book", input: "@Ann\nqq\n@Bob\nqqq\n@Ann\u{a0}\nqq\n")
       == ranked(["    1  Ann        24  12 12", "    2  Bob        14  14"])
 
@@ -361,7 +342,7 @@ test "blanks around a name don't split a dancer, but those inside it tell two ap
 }
 
 test "a blank is still a mistake before an @ or among steps" with scenarios {
-  reason = "step 1 is byte 0xc2, but the pads are q, w, e, a, s and d"
+  reason = not_a_pad(1, "byte 0xc2")
   with_tool(() => {
     expect run_command("contest book", input: "@Ann\nqq\n\u{a0}@Bob\ned\n")
       == refusal(1, "standard input: line 3: {reason}")
@@ -374,7 +355,6 @@ test "a blank is still a mistake before an @ or among steps" with scenarios {
 test "a contest's options work together, whatever ends its lines" with scenarios {
   log = "@Ann\r\nqqqqqqqq\r@Bob\rqq ed\r\n@Ann\nqq\n@Ann\rqqq\r"
   with_tool(() => {
-    write_file("book", classics)
     write_file("warmup", "qeda qeda q\n")
     expect run_command("contest book --repeats 1 --best 2 --rehearsal warmup", input: log)
       == ranked(["    1  Bob        25  25", "    2  Ann        24  12 12 (12)"])
@@ -388,8 +368,7 @@ test "a log's first bad line is reported, and nobody is ranked" with scenarios {
       "standard input: line 2: a step comes before the first turn, which starts with a line such as @Ann",
     )
     write_file("log", "@Ann\r\nqq\r\r@Bob\nqeda @Cy\n@\n")
-    expect run_command("contest book log")
-      == refusal(1, "log: line 5: step 5 is '@', but the pads are q, w, e, a, s and d")
+    expect run_command("contest book log") == refusal(1, "log: line 5: " + not_a_pad(5, "'@'"))
     write_file("log", "@Ann\n" + "q\r\n".repeat(50_000) + "@ ")
     expect run_command("contest book log") == refusal(1, "log: line 50002: the dancer has no name")
     write_file("log", concat(["@Zo", [0xeb]]))
@@ -440,11 +419,9 @@ test "each turn scores what judge gives it alone, after any rehearsal" (seed: In
 
 test "a dance or a rehearsal may begin with a byte order mark" with scenarios {
   with_tool(() => {
-    write_file("book", classics)
     write_file("dance", "{mark}qq qeda\n")
-    expect run_command("judge book dance") == judged(classics_card)
-    expect run_command("spot book", input: "{mark}qq qeda\n")
-      == CommandResult { stdout: "1-2 Double Tap\n2-3 Double Tap\n4-5 Slide\n3-6 Box Step\n" }
+    expect run_command("judge book dance") == judged(scorecard)
+    expect run_command("spot book", input: "{mark}qq qeda\n") == CommandResult { stdout: landings }
     write_file("dance", "qeda\n")
     write_file("warmup", "{mark}qqqq\n")
     expect run_command("spot book dance --rehearsal warmup")
@@ -452,9 +429,7 @@ test "a dance or a rehearsal may begin with a byte order mark" with scenarios {
   })
 }
 
-fn stray_mark(step: Int) -> Text {
-  "step {step} is byte 0xef, but the pads are q, w, e, a, s and d"
-}
+fn stray_mark(step: Int) -> Text { not_a_pad(step, "byte 0xef") }
 
 test "a second mark, a later one or a part of one is a mistake in a dance" with scenarios {
   command = each("judge book bad", "spot book bad", "contest book --rehearsal bad")
@@ -473,7 +448,6 @@ test "a second mark, a later one or a part of one is a mistake in a dance" with 
 
 test "spot lists what was landed before a stray mark" with scenarios {
   with_tool(() => {
-    write_file("book", classics)
     write_file("dance", "{mark}qq{mark}ed\n")
     expect run_command("spot book dance")
       == CommandResult { ..refusal(1, "dance: {stray_mark(3)}"), stdout: "1-2 Double Tap\n" }
@@ -512,7 +486,7 @@ test "a mark never changes a dance's answer or its mistake" with scenarios {
 
 test "a mark never changes a rehearsal's answer or its mistake" with scenarios {
   command = each("judge book dance", "spot book dance", "contest book")
-  text = each("", "qwqe", "q?")
+  text = each("", "qeda", "q?")
   with_tool(() => {
     write_file("warmup", text)
     unmarked = run_command("{command} --rehearsal warmup", input: "@Ann\nqq")
@@ -523,15 +497,13 @@ test "a mark never changes a rehearsal's answer or its mistake" with scenarios {
 
 test "a log may begin with a byte order mark, which isn't a line" with scenarios {
   with_tool(() => {
-    write_file("book", classics)
     write_file("log", "{mark}@Ann\r\nqq qe\r\nda\r\n@Bob\r\ned\r\n@Ann\r\nqq\r\n")
     expect run_command("contest book log")
       == ranked(["    1  Ann        58  46 12", "    2  Bob        13  13"])
     write_file("log", mark)
     expect run_command("contest book log") == ranked([])
     write_file("log", "{mark}@Ann\nqq\nqx\n")
-    expect run_command("contest book log")
-      == refusal(1, "log: line 3: step 2 is 'x', but the pads are q, w, e, a, s and d")
+    expect run_command("contest book log") == refusal(1, "log: line 3: " + not_a_pad(2, "'x'"))
   })
 }
 
@@ -610,13 +582,13 @@ test "a file that's saved over at any moment is read as one whole version, or re
 
   // These keep the size, grow, shrink, mend a mistake, make one and move one.
   (first, second) = each(
-    ("qq qw", "qw qe"),
-    ("qq qw", "qwqe qw"),
-    ("qq qw", "qq qwqe"),
-    ("qq qw", "qe"),
-    ("qq qx", "qw qe"),
-    ("qq qw", "qw xe"),
-    ("qq qx", "xw qe"),
+    ("qq qe", "qe da"),
+    ("qq qe", "qeda qe"),
+    ("qq qe", "qq qeda"),
+    ("qq qe", "da"),
+    ("qq qx", "qe da"),
+    ("qq qe", "qe xa"),
+    ("qq qx", "xe da"),
   )
 
   (old_text, new_text) = versions(file, first, second)
@@ -671,7 +643,7 @@ test "dance prints as many steps as were asked for" with scenarios {
   steps = each(0, 1, 80, 161)
   with_tool(() => {
     printed = run_command("dance book --steps {steps} --style drill --dancer 2 --seed 3").stdout
-    var expected = Dancer.new(book.parse(book_text), :drill, 2, 3)
+    var expected = Dancer.new(book.parse(classics), :drill, 2, 3)
     expect mat.decode(printed) == List.filled_by(steps, _ => expected.next_step())
   })
 }
