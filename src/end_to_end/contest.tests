@@ -81,3 +81,10 @@ test "each turn scores what judge gives it alone, after any rehearsal" (seed: In
     }
   })
 }
+
+test "names that differ in a control character look alike, but are two dancers" with scenarios {
+  with_tool(() => {
+    expect run_command("contest book", input: "@A\u{1b}n\nqq\n@A\u{7}n\ned\n@A\u{1b}n\nqq\n")
+      == ranked(["    1  A\u{fffd}n        24  12 12", "    2  A\u{fffd}n        13  13"])
+  })
+}

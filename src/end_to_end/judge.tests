@@ -98,3 +98,26 @@ test "the first fifth of a dance is only rehearsed, and the rest is only timed" 
     expect run_command("judge book long").stderr.lines()[4].ends_with(" 2")
   })
 }
+
+test "a very long name doesn't widen its column, and ties keep the book's order" with scenarios {
+  name = "N".repeat(61)
+  card = """
+    Steps danced           8
+    Moves landed           6
+    Different moves   4 of 4
+    Points for moves      14
+    Variety bonus         40
+    SCORE                 54
+
+    Move  Steps  Worth  Landed  Points
+    {name}  qd         5       1       5
+    Rare  ww         2       2       4
+    Tap   qq         2       2       4
+
+    """
+
+  with_tool(() => {
+    write_file("book", "Rare: ww\n{name}: qd\nTap: qq\nToe: s\n")
+    expect run_command("judge book --top 3", input: "qq qd ww w s\n") == judged(card)
+  })
+}

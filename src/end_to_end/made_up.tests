@@ -1,5 +1,5 @@
 // The books and dances that the program makes up.
-import server/scenarios { run_command }
+import server/scenarios { CommandResult, run_command }
 import ../book
 import ../choreographer
 import ../dancer { Dancer }
@@ -19,5 +19,26 @@ test "dance prints as many steps as were asked for" with scenarios {
     printed = run_command("dance book --steps {steps} --style drill --dancer 2 --seed 3").stdout
     var expected = Dancer.new(book.parse(classics), :drill, 2, 3)
     expect mat.decode(printed) == List.filled_by(steps, _ => expected.next_step())
+  })
+}
+
+test "the same options always give the same book and the same dance" with scenarios {
+  moves = """
+    Polite Gecko Glide: wqdedsq
+    Bashful Sloth Dip: ddswqdedsqqss
+    Funky Newt Scoot: qqwdsde
+
+    """
+
+  steps = """
+    edqsqededqaeedwqedaqededsasqqsqedaqedaaaqqesedaaqedawddqedadsqqqwqedaqedaswsqqww
+    qqwqqdqeda
+
+    """
+
+  with_tool(() => {
+    expect run_command("book --moves 3 --seed 9") == CommandResult { stdout: moves }
+    expect run_command("dance book --steps 90 --style drill --seed 3")
+      == CommandResult { stdout: steps }
   })
 }

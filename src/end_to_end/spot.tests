@@ -1,6 +1,7 @@
 // What `spot` lists, and that it and `judge` find just what's there.
 import server/scenarios { CommandResult, run_command, start_command, write_file }
-import ../main { judged, landings, with_tool }
+import ../fixtures { not_a_pad }
+import ../main { judged, landings, refusal, with_tool }
 import ../mat
 import ../plain
 import ../scoring { Scorecard }
@@ -39,5 +40,13 @@ test "a reader that goes away ends the tool with 141" with scenarios {
     process = start_command("spot book dance")
     process.close_output()
     expect process.wait_for_exit(1m) == 141
+  })
+}
+
+test "a form feed or a tab is white space, but a capital letter is a mistake" with scenarios {
+  with_tool(() => {
+    refused = refusal(1, "standard input: " + not_a_pad(5, "'Q'"))
+    expect run_command("spot book", input: "q\u{c}q\te\r\ndQq\n")
+      == CommandResult { ..refused, stdout: "1-2 Double Tap\n3-4 Slide\n" }
   })
 }
