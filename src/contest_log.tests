@@ -1,4 +1,5 @@
 import unicode
+import ./fixtures
 import ./plain
 
 const book_text = "Long: qwq\nInner: w\nTap: qq"
@@ -7,7 +8,7 @@ type Reading = turns(List<Turn>) | refused(BadLine)
 
 fn read_in_pieces(text: [u8], piece_size: Size) -> Reading {
   moves = book.parse(book_text) catch _ { panic("the book is good") }
-  referee = plain.referee_for(moves, 2) catch _ { panic("the book is small") }
+  referee = fixtures.referee_for(moves, 2) catch _ { panic("the book is small") }
   var reader = LogReader.new(referee)
   {
     for piece in text.chunks(piece_size) { reader.feed(piece) }

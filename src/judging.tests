@@ -1,6 +1,5 @@
 import system { FakeDisk, FakeStdin }
 import tasks
-import ./automaton { Automaton }
 import ./book { Move }
 import ./fixtures { not_a_pad }
 import ./mat
@@ -18,15 +17,14 @@ fn judged(
   is_stream: Bool,
   longest: Size,
 ) -> (Int, List<Int>) {
-  machine = Automaton.new(moves)
-  table = Table.new(machine)
+  (table, chains) = fixtures.table_and_chains(moves)
   Fs.files["dance"] = copy text.bytes
   Stdin.input = copy text.bytes
   var dance = Dance.new(Waiting.new(if is_stream { none } else { "dance" }).open())
   opening = Recording.read(edit dance, Int(has_opening))
   tally =
     judge(table, table, opening.clip(0, opening.size()), opening.clip(0, 0), dance, longest).tally
-  (tally.steps, table.chains(machine.chains).count_landings(tally.visits))
+  (tally.steps, chains.count_landings(tally.visits))
 }
 
 test "cores that share a dance count what trying every move does" (
@@ -87,7 +85,7 @@ test "a file that becomes shorter is refused" {
 }
 
 test "a file that changes after its opening is refused, whatever its stretches then hold" {
-  table = Table.new(Automaton.new(book.parse("A: qq")))
+  table = fixtures.table_for(book.parse("A: qq"))
   Fs.write_file("dance", "q".repeat(9000))
   var dance = Dance.new(Waiting.new("dance").open())
   opening = Recording.read(edit dance, 1)

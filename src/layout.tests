@@ -1,4 +1,5 @@
 import ./book
+import ./fixtures
 import ./plain
 import ./walk
 
@@ -10,7 +11,7 @@ fn rehearsed(table: Table, steps: [Pad]) -> Table {
 
 test "renumbering puts the busiest rows next to the divide, and leaves ties in order" {
   // The states that a step on q leads to are 1, 2, 3, 5, 7 and 9. The last four land a move.
-  built = Table.new(Automaton.new(book.parse("A: qqq\nB: wq\nC: eq\nD: aq")))
+  built = fixtures.table_for(book.parse("A: qqq\nB: wq\nC: eq\nD: aq"))
   on_q = [0, 6, 12, 18, 24, 30, 36]
   expect built.landing_rows() == 24
   expect on_q.map(row => built.states[row]) == [9, 7, 5, 3, 0, 1, 2]

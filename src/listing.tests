@@ -1,12 +1,10 @@
-import ./automaton { Automaton }
 import ./book
+import ./fixtures
 import ./mat
 import ./plain
 
 fn expect_plain_lines(moves: [Move], steps: [Pad], steps_before: Int, enough: Size) {
-  machine = Automaton.new(moves)
-  table = Table.new(machine)
-  lister = Lister.new(moves, table.chains(machine.chains))
+  (table, lister) = fixtures.table_and_lister(moves)
   var landings = lister.find(table, table.start, steps, steps_before), text = List<u8>()
   while not landings.are_listed() { text.append(lister.list(edit landings, enough)) }
   expect text.utf8_lossy() == plain.listing(moves, steps, steps_before)
@@ -34,9 +32,7 @@ test "a name can be any length" {
 
 test "a piece that lands many moves is listed a little at a time" {
   moves = book.parse("ABCDEFGHIJ".chars.map(name => "{name}: q\n").join(""))
-  machine = Automaton.new(moves)
-  table = Table.new(machine)
-  lister = Lister.new(moves, table.chains(machine.chains))
+  (table, lister) = fixtures.table_and_lister(moves)
   var landings = lister.find(table, table.start, mat.decode("q".repeat(500)), 0)
   text = lister.list(edit landings, 100)
   expect text.size == 120 and not landings.are_listed()

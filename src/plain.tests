@@ -1,11 +1,8 @@
 // The plain version that the tests compare with, and books and dances to compare on.
 import random
-import ./automaton { Automaton }
 import ./book { Move }
-import ./layout { Table }
 import ./mat { Pad }
-import ./referee { Referee }
-import ./scoring { Limit }
+import ./scoring
 
 // `end` is the number of steps that had been danced when the move was landed.
 pub data Landing { end: Int, move: Int }
@@ -52,14 +49,6 @@ pub fn listing(moves: [Move], steps: [Pad], steps_before: Int = 0) -> Text {
   }
 
   text
-}
-
-pub fn referee_for(unsorted: [Move], repeats: Limit?) -> Referee {
-  moves = referee.in_chain_order(unsorted)
-  machine = Automaton.new(moves)
-  table = Table.new(machine)
-  chains = table.chains(machine.chains)
-  Referee.new(moves, table, chains, repeats)
 }
 
 pub data Sample { moves: List<Move>, steps: List<Pad> }

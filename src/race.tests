@@ -1,5 +1,5 @@
-import ./automaton { Automaton }
 import ./book
+import ./fixtures
 import ./mat
 import ./recording { Recording }
 
@@ -40,7 +40,7 @@ test "busy lines are counted from the busiest" {
 
 test "each table is raced on the same steps" {
   // As built, the two busy states are on different cache lines.
-  before = Table.new(Automaton.new(book.parse("A: eq\nB: qq\nC: ww")))
+  before = fixtures.table_for(book.parse("A: eq\nB: qq\nC: ww"))
   steps = mat.decode("q".repeat(5000) + "w".repeat(5000))
   var visits = List.filled(before.states.size, u32(0))
   _ = walk.count_visits(before, before.start, steps, edit visits)
@@ -56,7 +56,7 @@ test "each table is raced on the same steps" {
 }
 
 test "each table is given its own walks' times, whichever went first" {
-  table = Table.new(Automaton.new(book.parse("A: q")))
+  table = fixtures.table_for(book.parse("A: q"))
   var recording = Recording.new()
   recording.extend(mat.decode("q".repeat(100_000)))
 

@@ -1,10 +1,11 @@
 import random
 import ./book
+import ./fixtures
 import ./mat
 import ./plain
 
 fn scores(book_text: Str, repeats: Limit?, turns: [Str]) -> List<i128> {
-  var referee = plain.referee_for(book.parse(book_text), repeats)
+  var referee = fixtures.referee_for(book.parse(book_text), repeats)
   turns.map(turn => {
     referee.feed(mat.decode(turn))
     referee.end_turn()
@@ -25,7 +26,7 @@ test "each turn scores what trying every move at every position does" (seed: Int
   sample = plain.sample(seed)
   var rng = random.stream(seed, 1), left = sample.steps[..]
   repeats: Limit? = if rng.chance(0.3) { none } else { Limit(rng.between(1, 6)) }
-  var referee = plain.referee_for(sample.moves, repeats)
+  var referee = fixtures.referee_for(sample.moves, repeats)
   while not left.is_empty() {
     turn = left.first_items(rng.below(if rng.chance(0.5) { 8 } else { 200 }))
     for piece in turn.chunks(rng.between(1, 50)) { referee.feed(piece) }
@@ -43,7 +44,7 @@ test "long chains that meet anywhere score what trying every move does" (seed: I
   })
 
   repeats = Limit(rng.between(1, 20))
-  var referee = plain.referee_for(moves, repeats)
+  var referee = fixtures.referee_for(moves, repeats)
   for _ in 0..5 {
     turn = routine[rng.below(40)..].first_items(rng.below(40))
     referee.feed(turn)

@@ -1,5 +1,5 @@
-import ./automaton { Automaton }
 import ./book
+import ./fixtures
 import ./mat
 import ./plain
 
@@ -8,7 +8,7 @@ test "a rehearsal in any pieces counts each step for the row that it leads to" (
   size: u8,
 ) {
   sample = plain.sample(seed)
-  table = Table.new(Automaton.new(sample.moves))
+  table = fixtures.table_for(sample.moves)
   var rehearsal = Rehearsal.new(table)
   for piece in sample.steps.chunks(1 + Int(size)) { rehearsal.feed(piece) }
 
@@ -22,7 +22,7 @@ test "a rehearsal in any pieces counts each step for the row that it leads to" (
 }
 
 test "a rehearsal can have more steps than a count can hold" {
-  table = Table.new(Automaton.new(book.parse("A: q")))
+  table = fixtures.table_for(book.parse("A: q"))
   var rehearsal = Rehearsal.new(table)
   busy = table.next(table.start, 0)
   rehearsal.visits[busy] = u32.max_value() - 1

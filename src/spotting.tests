@@ -1,6 +1,6 @@
 import system { FakeDisk, FakeStdout }
-import ./automaton { Automaton }
 import ./book { Move }
+import ./fixtures
 import ./mat
 import ./plain
 import ./source { Source }
@@ -8,15 +8,9 @@ import ./source { Source }
 with Fs, Disk, FileInfo, FileControl = FakeDisk.new(), Stdout, Console = FakeStdout.new()
 
 fn spot_text(moves: [Move], text: Str, batch: Size) {
-  machine = Automaton.new(moves)
-  table = Table.new(machine)
+  (table, lister) = fixtures.table_and_lister(moves)
   Fs.files["dance"] = copy text.bytes
-  spot(
-    table,
-    Lister.new(moves, table.chains(machine.chains)),
-    Dance.new(Source.open("dance")),
-    batch,
-  )
+  spot(table, lister, Dance.new(Source.open("dance")), batch)
 }
 
 test "cores print the pieces in order, however many batches each takes" (seed: Int, batch: u16) {

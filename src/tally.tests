@@ -1,6 +1,6 @@
 import random
-import ./automaton { Automaton }
 import ./book
+import ./fixtures
 import ./mat
 import ./plain
 
@@ -13,8 +13,7 @@ fn stretch_of(table: Table, steps: [Pad]) -> Stretch {
 
 test "stretches of any size, added in any order, count what trying every move does" (seed: Int) {
   sample = plain.sample(seed)
-  machine = Automaton.new(sample.moves)
-  table = Table.new(machine)
+  (table, chains) = fixtures.table_and_chains(sample.moves)
   var rng = random.stream(seed, 1), at = 0, stretches = List<(Size, Stretch)>()
   while at < sample.steps.size {
     steps = sample.steps[at..].first_items(rng.below(if rng.chance(0.8) { 10 } else { 600 }))
@@ -26,12 +25,11 @@ test "stretches of any size, added in any order, count what trying every move do
   var tally = Tally.new(table)
   for (number, stretch) in stretches { tally.add(table, number, stretch) }
   expect tally.steps == sample.steps.size
-  expect table.chains(machine.chains).count_landings(tally.visits)
-    == plain.counts(sample.moves, sample.steps)
+  expect chains.count_landings(tally.visits) == plain.counts(sample.moves, sample.steps)
 }
 
 test "the first mistake is reported, even if a later one is found sooner" {
-  table = Table.new(Automaton.new(book.parse("A: qq")))
+  table = fixtures.table_for(book.parse("A: qq"))
   clean = stretch_of(table, mat.decode("qweas"))
   var first = copy clean, second = copy clean, tally = Tally.new(table)
   first.stumble('x')

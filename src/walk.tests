@@ -1,6 +1,7 @@
 import random
 import ./automaton { Automaton }
 import ./book
+import ./fixtures
 import ./plain
 
 test "pieces, and renumbering between them, change nothing" (seed: Int) {
@@ -59,7 +60,7 @@ test "walking in lanes counts what single steps do" (seed: Int, is_wide: Bool) {
 
 test "the longest move is landed across the edges of lanes of every size" {
   // The sizes run from too few for lanes to lanes of twice the move's length.
-  table = Table.new(Automaton.new(book.parse(each("A: qqqqq", "A: qweas\nB: sq", "A: q", ""))))
+  table = fixtures.table_for(book.parse(each("A: qqqqq", "A: qweas\nB: sq", "A: q", "")))
   steps = mat.decode(each("qqqqq", "qweas").repeat(135))
   for size in 0..=steps.size { expect_lanes_match_steps(table, steps[..size]) }
 }
