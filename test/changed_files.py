@@ -2,31 +2,24 @@
 """Changes real files while the built program has them open."""
 import itertools
 import os
-import subprocess
 
-PROGRAM = os.environ["PROGRAM"]
+from helpers import finish, refusal, save, start
+
 CLASSICS = "Box Step: qeda\nSlide: ed\nDouble Tap: qq\n"
-PIPES = {"stdout": subprocess.PIPE, "stderr": subprocess.PIPE, "text": True}
 WAYS = ["by name", "redirected", "writable", "partly read", "before the book"]
-
-
-def save(path, text):
-    with open(path, "w") as file:
-        file.write(text)
 
 
 def run_held(arguments, change, text="qq", **stdin):
     """Makes the change once the program has opened the pipe `held`, and then sends it the text."""
-    with subprocess.Popen(["timeout", "20", PROGRAM, *arguments.split()], **PIPES, **stdin) as program:
+    with start(arguments, seconds=20, **stdin) as program:
         with open("held", "w") as held:
             change()
             held.write(text)
-        stdout, stderr = program.communicate()
-    return program.returncode, stdout, stderr
+        return finish(program)
 
 
-def refusal(name):
-    return 2, "", f"dancemat: {name}: the file changed while it was being read\n"
+def changed(name):
+    return refusal(2, f"{name}: the file changed while it was being read")
 
 
 def rewrite(text, later_ns):
@@ -64,11 +57,11 @@ def check_every_way(command, way, text):
         lambda: (rewrite("x", 10**9), os.remove("steps")),
     ]:
         result = run_changing(command, way, text, change)
-        assert result == refusal("steps" if way == "by name" else "standard input"), (command, way, text, result)
+        assert result == changed("steps" if way == "by name" else "standard input"), (command, way, text, result)
 
     # None of these changes the bytes that are still to be read.
     answer = run_changing(command, way, text, lambda: None)
-    assert answer[0] == ("x" in text)
+    assert answer.exit_code == ("x" in text)
     for change in [lambda: os.remove("steps"), lambda: replace("x"), lambda: os.chmod("steps", 0o600)]:
         assert run_changing(command, way, text, change) == answer, (command, way, text)
 
@@ -80,31 +73,31 @@ def check_corrections():
     ]:
         save("steps", first)
         result = run_held(f"{command} book steps --rehearsal held", lambda: save("steps", fixed))
-        assert result == refusal("steps"), result
+        assert result == changed("steps"), result
 
 
-def check_finished_files(command, start):
+def check_finished_files(command, heading):
     """A book or a rehearsal may change once it has been read."""
     save("moves", CLASSICS)
     save("warmup", "qq")
-    with subprocess.Popen([PROGRAM, command, "moves", "--rehearsal", "warmup"], stdin=subprocess.PIPE, **PIPES) as program:
+    with start(f"{command} moves --rehearsal warmup", seconds=20) as program:
         # This is more than a pipe holds, so the program has to have started on it.
-        program.stdin.write(start + " " * 2**22)
+        program.stdin.write(heading + " " * 2**22)
         save("moves", "x")
         save("warmup", "x")
-        stdout, _ = program.communicate("qq", timeout=20)
-    assert program.returncode == 0 and ("1-2 Double Tap" in stdout or " 12\n" in stdout)
+        exit_code, stdout, _ = finish(program, "qq")
+    assert exit_code == 0 and ("1-2 Double Tap" in stdout or " 12\n" in stdout)
 
 
 def check_lines_already_printed():
     """`spot` is held up by its output, far from the end of the dance."""
     save("steps", "q" * 50_000_000)
-    with subprocess.Popen(["timeout", "20", PROGRAM, "spot", "book", "steps"], **PIPES) as program:
+    with start("spot book steps", seconds=20) as program:
         lines = [program.stdout.readline()]
         with open("steps", "r+") as file:
             file.write("ed" * 25_000_000)
         lines += program.stdout
-        assert (program.wait(), "", program.stderr.read()) == refusal("steps")
+        assert (program.wait(), "", program.stderr.read()) == changed("steps")
     assert all(line == f"{at}-{at + 1} Double Tap\n" for at, line in enumerate(lines, 1))
 
 
@@ -112,7 +105,7 @@ save("book", CLASSICS)
 os.mkfifo("held")
 check_corrections()
 check_lines_already_printed()
-for command, start in [("judge", ""), ("spot", ""), ("contest", "@Ann\n")]:
-    check_finished_files(command, start)
-    for way, text in itertools.product(WAYS, ["", start + "qq qeda\n", start + "qq x\n"]):
+for command, heading in [("judge", ""), ("spot", ""), ("contest", "@Ann\n")]:
+    check_finished_files(command, heading)
+    for way, text in itertools.product(WAYS, ["", heading + "qq qeda\n", heading + "qq x\n"]):
         check_every_way(command, way, text)

@@ -1,34 +1,23 @@
 #!/usr/bin/env python3
 """Runs contests of the largest size against 20,000 moves, and checks their rankings and their time."""
 import collections
-import os
 import random
-import subprocess
 import time
 
-PROGRAM = os.environ["PROGRAM"]
+from helpers import printed, save
+
 TURNS, TURN_SIZE = 100_000, 400
 
 
-def run(arguments, stdin=None):
-    command = [PROGRAM, *arguments.split()]
-    return subprocess.run(command, input=stdin, capture_output=True, encoding="utf-8", check=True).stdout
-
-
-def save(path, text):
-    with open(path, "w", newline="") as file:
-        file.write(text)
-
-
 def judged(book, steps, options=""):
-    return int(run(f"judge {book} --top 0 {options}", steps).split()[-1].replace(",", ""))
+    return int(printed(f"judge {book} --top 0 {options}", steps).split()[-1].replace(",", ""))
 
 
-def ranked(arguments, stdin=None):
+def ranked(arguments, log=None):
     started = time.monotonic()
-    printed = run(f"contest {arguments}", stdin)
+    output = printed(f"contest {arguments}", log)
     assert time.monotonic() - started < 20, f"contest {arguments} should take seconds"
-    return printed
+    return output
 
 
 def ranking(turns, best=TURNS):
@@ -59,7 +48,7 @@ def check_many_turns(book, routines, dancers, repeats="", best=TURNS, options=""
 
 def check_nested_books():
     """Every turn here lands thousands of different moves."""
-    routine = run(f"dance book --steps {TURN_SIZE} --style wild").replace("\n", "")
+    routine = printed(f"dance book --steps {TURN_SIZE} --style wild").replace("\n", "")
     parts = [routine[at : at + size] for size in range(1, 60) for at in range(TURN_SIZE - size)]
     for moves, steps in [(parts[:20_000], routine), (["q"] * 20_000, "q" * TURN_SIZE)]:
         save("nested", "".join(f"Part {at}: {move}\n" for at, move in enumerate(moves)))
@@ -73,9 +62,9 @@ def check_long_turn(steps):
     assert ranked("book", "\ufeff@Ann\n" + steps) == ranked("book log")
 
 
-save("book", run("book --moves 20000"))
-save("wild", run("dance book --style wild"))
-dance = run("dance book --steps 50000000").replace("\n", "")
+save("book", printed("book --moves 20000"))
+save("wild", printed("dance book --style wild"))
+dance = printed("dance book --steps 50000000").replace("\n", "")
 routines = [dance[at * TURN_SIZE : (at + 1) * TURN_SIZE] for at in range(50)]
 check_many_turns("book", routines, 1_000_000)
 check_many_turns("book", routines, 5000, "--repeats 1", 7, "--rehearsal wild")

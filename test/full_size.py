@@ -1,22 +1,19 @@
 #!/usr/bin/env python3
 """Runs the built program on 20,000 moves and 50 million steps, and checks it against plain Python."""
 import collections
-import os
 import re
-import subprocess
 import time
 
-PROGRAM = os.environ["PROGRAM"]
+from helpers import printed, run, save, start
+
 PLACES = {pad: divmod(at, 3) for at, pad in enumerate("qweasd")}
 
 
-def run(arguments, save=None, stdin=None):
-    result = subprocess.run([PROGRAM, *arguments.split()], input=stdin, capture_output=True, text=True)
-    assert result.returncode == 0, result.stderr
-    if save:
-        with open(save, "w") as file:
-            file.write(result.stdout)
-    return result
+def made_up(path, arguments):
+    """Saves a book or a dance that the program makes up, and returns it."""
+    text = printed(arguments)
+    save(path, text)
+    return text
 
 
 def worth(steps):
@@ -49,13 +46,13 @@ def listing(names, found, before=0):
 
 
 def check_every_landing(names, style):
-    steps = run(f"dance book --steps 200000 --style {style} --seed 5", save=style).stdout.replace("\n", "")
+    steps = made_up(style, f"dance book --steps 200000 --style {style} --seed 5").replace("\n", "")
     found = landings(names, steps)
-    assert run(f"spot book {style} --rehearsal long").stdout == listing(names, found)
+    assert printed(f"spot book {style} --rehearsal long") == listing(names, found)
 
     counts = collections.Counter(move for _, move in found)
     score = sum(count * worth(move) + 10 for move, count in counts.items())
-    scorecard = run(f"judge book {style} --top 20000").stdout
+    scorecard = printed(f"judge book {style} --top 20000")
     assert landed_counts(scorecard) == counts
     assert re.search(rf"^SCORE +{score:,}$", scorecard, re.MULTILINE)
 
@@ -64,24 +61,23 @@ def check_long_dance(text):
     started = time.monotonic()
     result = run("judge book long --top 20000")
     assert time.monotonic() - started < 20, "50 million steps should take seconds"
+    assert result.exit_code == 0, result.stderr
     assert re.search(r"^Steps danced +50,000,000$", result.stdout, re.MULTILINE)
     assert "Timing of 4,000,000 steps" in result.stderr
     assert re.search(r"^Renumbered +\d+\.\d\d ", result.stderr, re.MULTILINE)
 
     # A pipe, and the lack of line breaks, cut the steps at other places.
     steps = text.replace("\n", "")
-    assert run("judge book --top 20000 --rehearsal wild", stdin=steps).stdout == result.stdout
+    assert printed("judge book --top 20000 --rehearsal wild", steps) == result.stdout
 
     # The stretches of a file are found by their offsets, which a byte order mark shifts.
-    with open("marked", "w", encoding="utf-8-sig") as file:
-        file.write(text)
-    assert run("judge book marked --top 20000 --rehearsal marked").stdout == result.stdout
+    save("marked", "\ufeff" + text)
+    assert printed("judge book marked --top 20000 --rehearsal marked") == result.stdout
 
     # A mistake after the opening is found by whichever core has that stretch of the file.
-    with open("spoiled", "w") as file:
-        file.write(text[: 81 * 300_000] + "x" + text[: 81 * 1000] + "y")
-    refused = subprocess.run([PROGRAM, "judge", "book", "spoiled"], capture_output=True, text=True)
-    assert (refused.returncode, refused.stdout) == (1, "") and "step 24000001 is 'x'" in refused.stderr
+    save("spoiled", text[: 81 * 300_000] + "x" + text[: 81 * 1000] + "y")
+    refused = run("judge book spoiled")
+    assert (refused.exit_code, refused.stdout) == (1, "") and "step 24000001 is 'x'" in refused.stderr
 
     # Python is too slow to count every move in a dance this long.
     for move, count in list(landed_counts(result.stdout).items())[::4000]:
@@ -95,14 +91,13 @@ def check_repeated_routine(book, names, rounds, options=""):
     length is prime, so the pieces, the stretches and the lanes cut it at ever different places.
     """
     size = 100_003
-    text = run(f"dance {book} --steps {size} --style drill --seed 7").stdout
-    with open("routine", "w") as file:
-        file.write(text * rounds)
+    text = printed(f"dance {book} --steps {size} --style drill --seed 7")
+    save("routine", text * rounds)
     found = landings(names, text.replace("\n", "") * 2)
     first = [(end, move) for end, move in found if end <= size]
     later = [(end - size, move) for end, move in found if end > size]
 
-    with subprocess.Popen([PROGRAM, "spot", book, "routine", *options.split()], stdout=subprocess.PIPE) as spot:
+    with start(f"spot {book} routine {options}", encoding=None) as spot:
         for done in range(rounds):
             lines = listing(names, later if done else first, done * size).encode()
             assert spot.stdout.read(len(lines)) == lines, f"round {done + 1} is listed wrongly"
@@ -112,25 +107,25 @@ def check_repeated_routine(book, names, rounds, options=""):
     counts = collections.Counter(move for _, move in first)
     for _, move in later:
         counts[move] += rounds - 1
-    assert landed_counts(run(f"judge {book} routine --top {len(names)} {options}").stdout) == counts
+    assert landed_counts(printed(f"judge {book} routine --top {len(names)} {options}")) == counts
 
 
 def check_wide_table():
     """A book this large has more rows than a 16-bit cell can reach."""
-    names = names_in(run("book --moves 100000", save="large").stdout)
+    names = names_in(made_up("large", "book --moves 100000"))
     assert len({move[:end] for move in names for end in range(len(move) + 1)}) > 6 * 2**16
-    steps = run("dance large --steps 100000 --style drill", save="drill").stdout.replace("\n", "")
+    steps = made_up("drill", "dance large --steps 100000 --style drill").replace("\n", "")
     counts = collections.Counter(move for _, move in landings(names, steps))
-    assert landed_counts(run("judge large drill --top 100000").stdout) == counts
+    assert landed_counts(printed("judge large drill --top 100000")) == counts
 
     # These go on past the opening that `judge` holds in memory.
     check_repeated_routine("large", names, 70)
     check_repeated_routine("large", names, 70, "--rehearsal wild")
 
 
-names = names_in(run("book --moves 20000", save="book").stdout)
+names = names_in(made_up("book", "book --moves 20000"))
 assert len(names) == 20000
-long_dance = run("dance book --steps 50000000", save="long").stdout
+long_dance = made_up("long", "dance book --steps 50000000")
 for style in ["freestyle", "drill", "wild"]:
     check_every_landing(names, style)
 check_long_dance(long_dance)

@@ -9,7 +9,8 @@ import itertools
 import os
 import subprocess
 
-PROGRAM = os.environ["PROGRAM"]
+from helpers import refusal, run, save
+
 STEPS = "qqqwqe"
 TEXTS = {"book": "Long: qwqe\nInner: wq\nTap: qq\n", "rehearsal": STEPS, "dance": STEPS, "log": f"@Ann\n{STEPS}"}
 
@@ -22,15 +23,14 @@ def pipe_of(role, name):
     return "stdin" if role in ("dance", "log") and name is None else PIPES.get(name)
 
 
-def run(command, names, **stdin):
+def run_with(command, names, **stdin):
     # A file can be read twice, so the rehearsal and the dance share one.
     files = {"book": "book", "rehearsal": "steps", "dance": "steps", "log": "log"}
-    arguments = [PROGRAM, command]
+    arguments = [command]
     for role, name in names.items():
         if name:
             arguments += ["--rehearsal"] * (role == "rehearsal") + [files[role] if name == "file" else name]
-    result = subprocess.run(arguments, capture_output=True, text=True, timeout=20, **stdin)
-    return result.returncode, result.stdout, result.stderr
+    return run(" ".join(arguments), seconds=20, **stdin)
 
 
 @contextlib.contextmanager
@@ -48,18 +48,17 @@ def check(command, names, answer):
     piped = [(role, pipe) for role, name in names.items() if (pipe := pipe_of(role, name))]
     texts = {pipe: TEXTS[role] for role, pipe in reversed(piped)}
     with writing("fifo", texts.get("fifo", "")), writing("other", texts.get("other", "")):
-        result = run(command, names, input=texts.get("stdin", ""))
+        result = run_with(command, names, text=texts.get("stdin", ""))
 
     sharing = [(a, b) for (a, one), (b, another) in itertools.combinations(piped, 2) if one == another]
     if sharing:
         message = "the {} and the {} are the same pipe, which can only be read once".format(*sharing[0])
-        answer = (2, "", f"dancemat: {message}\n")
+        answer = refusal(2, message)
     assert result == answer, f"{command} {names} gave {result}"
 
 
 for path, text in [("book", TEXTS["book"]), ("steps", STEPS), ("log", TEXTS["log"])]:
-    with open(path, "w") as file:
-        file.write(text)
+    save(path, text)
 os.symlink("fifo", "link")
 
 for command, last, landed in [
@@ -67,12 +66,12 @@ for command, last, landed in [
     ("spot", "dance", "3-6 Long\n"),
     ("contest", "log", "Ann        45  45\n"),
 ]:
-    answer = run(command, {"book": "file", last: "file"})
-    assert answer[0] == 0 and landed in answer[1]
+    answer = run_with(command, {"book": "file", last: "file"})
+    assert answer.exit_code == 0 and landed in answer.stdout
     for sources in itertools.product(NAMES, [None, *NAMES], [None, *NAMES]):
         check(command, dict(zip(["book", "rehearsal", last], sources)), answer)
 
     # Standard input is only used up if it's a pipe.
     with open("steps") as file:
         names = {"book": "file", "rehearsal": "/dev/stdin", last: "file" if last == "log" else None}
-        assert run(command, names, stdin=file) == answer
+        assert run_with(command, names, stdin=file) == answer
