@@ -1,7 +1,8 @@
 // Shares the work of `judge` among the cores. One times the table, while the others walk the dance.
 import cores
 import io
-import ./input { Dance, Invalid }
+import ./dance { Dance, each_piece, piece_size }
+import ./input { Invalid }
 import ./layout { Table }
 import ./mat { NotAPad, Pad }
 import ./race
@@ -108,15 +109,10 @@ fn count(table: Table, source: Source, opening: Clip, file: io.File?) -> Stretch
   var stretch = Stretch.new(table)
   match source {
     :opening => opening.replay(piece => stretch.feed(table, piece))
-    :steps(steps) => for piece in steps.chunks(input.piece_size) { stretch.feed(table, piece) }
+    :steps(steps) => for piece in steps.chunks(piece_size) { stretch.feed(table, piece) }
     :bytes(at, size) => {
       opened = file else panic("only a file's stretches are given as bytes")
-      input.each_piece(
-        opened,
-        at,
-        size,
-        piece => stretch.feed(table, piece),
-      ) catch NotAPad(mistake) {
+      each_piece(opened, at, size, piece => stretch.feed(table, piece)) catch NotAPad(mistake) {
         stretch.stumble(mistake.byte)
       }
     }

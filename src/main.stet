@@ -6,12 +6,14 @@ import system
 import ./automaton { Automaton, Chains }
 import ./book { Move }
 import ./choreographer
+import ./dance { Dance }
 import ./dancer { Dancer }
-import ./input { Dance }
+import ./input
 import ./judging { Verdict }
 import ./layout { Table }
 import ./listing { Lister }
 import ./mat
+import ./pipes
 import ./ranking
 import ./recording { Clip, Recording }
 import ./referee { Referee }
@@ -112,7 +114,7 @@ fn judge(options: Judge) {
     }
   }
 
-  input.refuse_shared_pipe(options.book.path(), options.rehearsal?.path(), options.dance?.path())
+  pipes.refuse_shared_pipe(options.book.path(), options.rehearsal?.path(), options.dance?.path())
   waiting = Waiting.new(options.dance?.path())
   moves = input.read_book(options.book.path())
   (built, chains) = build(moves)
@@ -137,7 +139,7 @@ fn judge(options: Judge) {
 }
 
 fn spot(options: Spot) {
-  input.refuse_shared_pipe(options.book.path(), options.rehearsal?.path(), options.dance?.path())
+  pipes.refuse_shared_pipe(options.book.path(), options.rehearsal?.path(), options.dance?.path())
   waiting = Waiting.new(options.dance?.path())
   moves = input.read_book(options.book.path())
   (built, chains) = build(moves)
@@ -147,7 +149,7 @@ fn spot(options: Spot) {
 }
 
 fn contest(options: Contest) {
-  input.refuse_shared_pipe(
+  pipes.refuse_shared_pipe(
     options.book.path(),
     options.rehearsal?.path(),
     options.log?.path(),
@@ -208,7 +210,7 @@ fn main() -> u8 {
     return match e {
       input.Invalid(invalid) => report(1, "{invalid.source}: {invalid.message}")
       automaton.TooManyStates(_) => report(1, "the book needs more than 2^32 states")
-      input.SharedPipe(pipe) => report(2, pipe.message())
+      pipes.SharedPipe(pipe) => report(2, pipe.message())
       source.Changed(file) => report(2, file.message())
       io.Error(failure) => report(2, failure.unquoted())
     }

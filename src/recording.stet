@@ -1,6 +1,6 @@
 // Steps that are kept to be walked again, packed two to a byte. Base 6 would fit three, but it
 // takes several times the work to unpack.
-import ./input { Dance, piece_size }
+import ./dance { Dance, piece_size }
 import ./mat { Pad }
 
 const half = piece_size / 2

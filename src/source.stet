@@ -7,6 +7,9 @@ pub data Changed { name: Text }
 
 pub fn Changed.message(self) -> Text { "{@name}: the file changed while it was being read" }
 
+// With no path, this is about standard input.
+pub fn stat_of(path: Path?) -> io.Stat? { io.stat(path else "/dev/stdin") }
+
 // Deleting a file, or renaming another over it, changes neither of these.
 data Version { size: Int, modified: FileTime }
 
@@ -44,7 +47,7 @@ pub fn Source.checked<T: Owned, E>(self, reading: fn() -> T fails E) -> T {
 
 fn Source.refuse_change(self) {
   if @opened is none { return }
-  stat: io.Stat? = if @file is some(file) { file.stat() } else { io.stat("/dev/stdin") }
+  stat: io.Stat? = if @file is some(file) { file.stat() } else { stat_of(none) }
   if version_of(stat) != @opened { fail Changed { name: @file?.name else "standard input" } }
 }
 
@@ -54,7 +57,7 @@ pub type Waiting = named(Path) | stdin(opened: Version?)
 
 pub fn Waiting.new(path: Path?) -> Waiting {
   if path is some(named) { return :named(named) }
-  :stdin(version_of(if Stdin.stat_file() is :ok(stat) { stat } else { io.stat("/dev/stdin") }))
+  :stdin(version_of(if Stdin.stat_file() is :ok(stat) { stat } else { stat_of(none) }))
 }
 
 pub fn Waiting.open(self) -> Source {

@@ -2,7 +2,7 @@
 // order.
 import cores
 import io
-import ./input { Dance }
+import ./dance { Dance }
 import ./layout { RowNumber, Table }
 import ./listing { Landings, Lister }
 import ./mat { Pad }

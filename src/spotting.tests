@@ -1,6 +1,7 @@
 import system { FakeDisk, FakeStdout }
 import ./book { Move }
 import ./fixtures
+import ./input { Invalid }
 import ./mat
 import ./plain
 import ./source { Source }
@@ -28,6 +29,6 @@ test "cores print the pieces in order, however many batches each takes" (seed: I
 test "a move can span several pieces, and all before a mistake are printed" {
   moves = book.parse("A: qwe\nB: w")
   text = ["q", "w", "e", "w", "!", "w"].join(" ".repeat(9000))
-  expect spot_text(moves, text, 1) fails input.Invalid { .. }
+  expect spot_text(moves, text, 1) fails Invalid { .. }
   expect Stdout.out.utf8_lossy() == "2-2 B\n1-3 A\n4-4 B\n"
 }
