@@ -3,7 +3,7 @@ import io
 import ./input { Invalid }
 import ./mark
 import ./mat { Pad }
-import ./source { Changed, Source }
+import ./source { Changed, Source, Span }
 
 // A piece fits in the cache beside the table. A power of two would put all of a walk's lanes in the
 // same few sets of that cache.
@@ -24,16 +24,6 @@ pub fn Dance.new(take from: Source) -> Dance {
 }
 
 pub fn Dance.name(self) -> Str { @reader.name }
-
-pub fn Dance.into_source(take self) -> Source { take @source }
-
-// Returns where the unread part of a regular file begins and ends. Returns none for a stream, at
-// the end, or once a mistake has been read.
-pub fn Dance.unread_bytes(edit self) -> (Size, Size)? {
-  @source.checked(() => mark.skip(edit @reader))
-  (at, end) = (@reader.position(), try @reader.size())
-  if at < end and @mistake is none { (at, end) } else { none }
-}
 
 // Returns the steps that have arrived, or none at the end. The steps before a mistake are returned
 // before it's reported, so that what's seen of a bad dance doesn't depend on how it was cut up.
@@ -67,14 +57,32 @@ pub fn Dance.read_ahead(edit self, count: Size) -> List<Pad> {
   steps
 }
 
-// Passes on the steps in a part of a file. Those before a mistake are passed on before it fails.
-pub fn each_piece(file: io.File, from: Size, size: Size, use: fn([Pad])) {
+// What's left of a dance. A stream has to be read in order, but a regular file doesn't.
+pub type Rest = stream(Dance) | file(read io.File, Span)
+
+// Passes on the rest of the dance, which has to have been read by the time that `reading` ends.
+pub fn Dance.read_rest<T: Owned, E>(take self, reading: fn(take Rest) -> T fails E) -> T {
+  @source.checked(() => mark.skip(edit @reader))
+
+  // Once a mistake has been read, it's all that's left, and `next_piece` reports it.
+  if @mistake is none
+      and @reader.size() is some(end)
+      and @source.read_span(@reader.position(), end, (file, span) => reading(:file(file, span)))
+        is some(outcome) {
+    return outcome
+  }
+
+  reading(:stream(self))
+}
+
+// Passes on the steps in a span of a file. Those before a mistake are passed on before it fails.
+pub fn each_piece(file: io.File, span: Span, use: fn([Pad])) {
   var text = List.filled(piece_size, u8(0)), steps = List.filled(piece_size, Pad(0))
-  for done in 0..size by piece_size {
-    edit piece = text.first_items(size - done)
+  for done in 0..span.size by piece_size {
+    edit piece = text.first_items(span.size - done)
 
     // A Reader reports a file that has become shorter in the same way.
-    if file.read_at(from + done, edit piece) < piece.size { fail file.error(:busy) }
+    if file.read_at(span.at + done, edit piece) < piece.size { fail file.error(:busy) }
     count = mat.decode_into(piece, edit steps) catch mistake {
       use(steps[..mistake.steps_before])
       fail mistake

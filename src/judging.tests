@@ -81,7 +81,10 @@ test "the cores may finish in any order" {
 
 test "a file that becomes shorter is refused" {
   Fs.files["dance"] = copy "qwe".bytes
-  expect each_piece(io.open("dance"), 1, 3, _ => {}) fails io.Error { reason: :busy, .. }
+  expect each_piece(io.open("dance"), Span { at: 1, size: 3 }, _ => {}) fails io.Error {
+    reason: :busy,
+    ..,
+  }
 }
 
 test "a file that changes after its opening is refused, whatever its stretches then hold" {

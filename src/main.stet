@@ -109,7 +109,7 @@ fn rehearse_on(built: Table, steps: Clip) -> Table {
 fn judge(options: Judge) {
   // The visits are read with the chains of the table that was walked, and not of its rival.
   claim before Chains.count_landings(counted, visits) {
-    any judging.judge(table: walked) returned verdict {
+    any judging.judge(renumbered: walked) returned verdict {
       walked.has_chains(counted) and visits == verdict.tally.visits
     }
   }

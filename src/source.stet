@@ -21,7 +21,7 @@ fn version_of(stat: io.Stat?) -> Version? {
 
 // `file` is none for standard input that can only be read in order. That may still be a regular
 // file, if it's partly read or open for writing too.
-pub type Source { pub readonly file: io.File?, opened: Version? }
+pub type Source { file: io.File?, opened: Version? }
 
 pub fn Source.open(path: Path) -> Source {
   file = io.open(path)
@@ -45,11 +45,28 @@ pub fn Source.checked<T: Owned, E>(self, reading: fn() -> T fails E) -> T {
   outcome
 }
 
+// Lends out a regular file, so that several cores can read a span of it. It's checked once they've
+// all stopped, so that a change outranks a mistake that any of them found. Returns none if there's
+// no such span.
+pub fn Source.read_span<T: Owned, E>(
+  self,
+  at: Size,
+  end: Size,
+  reading: fn(io.File, Span) -> T fails E,
+) -> T? {
+  if at >= end { return none }
+  file = try @file
+  @checked(() => reading(file, Span { at, size: end - at }))
+}
+
 fn Source.refuse_change(self) {
   if @opened is none { return }
   stat: io.Stat? = if @file is some(file) { file.stat() } else { stat_of(none) }
   if version_of(stat) != @opened { fail Changed { name: @file?.name else "standard input" } }
 }
+
+// Where some of a regular file's bytes are.
+pub data Span { at: Size, size: Size }
 
 // A dance or a log, which waits for the book to be read. Standard input is open already, so its
 // version is taken at once.
