@@ -66,8 +66,7 @@ test "a line's first mistake is the one that's reported" {
   expect read("@Ann\r\nqq\r\r@Bob\nqeda @Cy\n@\n") == refused(5, stray('@', 4))
 }
 
-// The mark that a log may begin with is skipped by input.read_log, so any that gets here is a
-// stray.
+// The mark that a log may begin with is skipped by Source.read, so any that gets here is a stray.
 test "a log has no comments, indented turns or stray byte order marks" {
   expect read("# Heats\n") == refused(1, stray('#', 0))
   expect read("@Ann\n @Bob\n") == refused(2, stray('@', 0))

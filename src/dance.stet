@@ -1,7 +1,6 @@
 // Reads the steps of a dance or a rehearsal.
 import io
 import ./input { Invalid }
-import ./mark
 import ./mat { Pad }
 import ./source { Changed, Source, Span }
 
@@ -12,7 +11,6 @@ pub const piece_size = 72 * 1024
 // A stream of steps. Each piece is decoded into the same buffer, so a dance can be any length.
 pub type Dance {
   source: Source,
-  reader: io.Reader,
   buffer: List<Pad>,
   pub readonly steps_read: Int = 0,
   mistake: mat.NotAPad? = none,
@@ -20,32 +18,32 @@ pub type Dance {
 
 // Nothing is read yet, so a rehearsal can be read, or refused, before the dance arrives.
 pub fn Dance.new(take from: Source) -> Dance {
-  Dance { reader: from.reader(), source: from, buffer: List.filled(piece_size, Pad(0)) }
+  Dance { source: from, buffer: List.filled(piece_size, Pad(0)) }
 }
 
-pub fn Dance.name(self) -> Str { @reader.name }
+pub fn Dance.name(self) -> Str { @source.name() }
 
 // Returns the steps that have arrived, or none at the end. The steps before a mistake are returned
 // before it's reported, so that what's seen of a bad dance doesn't depend on how it was cut up.
 pub fn Dance.next_piece(edit self) -> edit [Pad]? fails io.Error | Changed | Invalid {
   if @mistake is some(mistake) {
-    fail Invalid { source: @reader.name, message: mistake.message() }
+    fail Invalid { source: @source.name(), message: mistake.message() }
   }
 
   // Each piece is checked, so `spot` never lists a landing from a later version of the file.
-  size = @source.checked(() => {
-    mark.skip(edit @reader)
-    min(@reader.fill(1), piece_size)
+  count = try @source.read((edit reader) => {
+    size = min(reader.fill(1), piece_size)
+    if size == 0 { return none }
+
+    decoded = mat.decode_into(reader.buffered()[..size], edit @buffer) catch mistake {
+      @mistake = mat.NotAPad { ..mistake, steps_before: @steps_read + mistake.steps_before }
+      mistake.steps_before
+    }
+
+    reader.skip(size)
+    some(decoded)
   })
 
-  if size == 0 { return none }
-
-  count = mat.decode_into(@reader.buffered()[..size], edit @buffer) catch mistake {
-    @mistake = mat.NotAPad { ..mistake, steps_before: @steps_read + mistake.steps_before }
-    mistake.steps_before
-  }
-
-  @reader.skip(size)
   @steps_read += count
   @buffer[..count]
 }
@@ -62,13 +60,9 @@ pub type Rest = stream(Dance) | file(read io.File, Span)
 
 // Passes on the rest of the dance, which has to have been read by the time that `reading` ends.
 pub fn Dance.read_rest<T: Owned, E>(take self, reading: fn(take Rest) -> T fails E) -> T {
-  @source.checked(() => mark.skip(edit @reader))
-
   // Once a mistake has been read, it's all that's left, and `next_piece` reports it.
   if @mistake is none
-      and @reader.size() is some(end)
-      and @source.read_span(@reader.position(), end, (file, span) => reading(:file(file, span)))
-        is some(outcome) {
+      and @source.read_span((file, span) => reading(:file(file, span))) is some(outcome) {
     return outcome
   }
 

@@ -13,19 +13,18 @@ import ./source { Source }
 pub data Invalid { source: Text, message: Text }
 
 pub fn read_book(path: Path) -> List<Move> {
-  from = Source.open(path)
-  bytes = from.checked(() => from.reader().read_all())
+  bytes = source.read_all(path)
   book.parse(bytes) catch line {
     fail Invalid { source: path.display(), message: line.message() }
   }
 }
 
 // Returns a log's turns, with the scores that the referee gives them.
-pub fn read_log(take reader: io.Reader, take referee: Referee) -> List<Turn> {
-  spec name = old reader.name
+pub fn read_log(take from: Source, take referee: Referee) -> List<Turn> {
+  spec name = old from.reader.name
   spec judged_by = old referee
   proved require referee.danced.size == 0
-  proved require reader.position() == 0 and reader.end == system.no_limit
+  proved require from.reader.position() == 0 and from.reader.end == system.no_limit
   claim never uses files except [files.read]
 
   // Whatever the log holds, these are the turns of its lines after any mark.
@@ -46,26 +45,27 @@ pub fn read_log(take reader: io.Reader, take referee: Referee) -> List<Turn> {
     }
   }
 
-  mark.skip(edit reader)
   var log = LogReader.new(referee)
   {
-    while reader.fill(1) > 0 {
-      invariant reader.name == name and reader.end == system.no_limit
-      invariant log.is_exact() and log.has_rules_of(judged_by)
-      invariant every contents: List<u8> {
-        if io.holds(name, contents) {
-          mark.text_start(contents) <= reader.position() <= contents.size
-            and log.log == contents[mark.text_start(contents)..reader.position()]
+    from.read(
+      (edit reader) => while reader.fill(1) > 0 {
+        invariant reader.name == name and reader.end == system.no_limit
+        invariant log.is_exact() and log.has_rules_of(judged_by)
+        invariant every contents: List<u8> {
+          if io.holds(name, contents) {
+            mark.text_start(contents) <= reader.position() <= contents.size
+              and log.log == contents[mark.text_start(contents)..reader.position()]
+          }
         }
-      }
 
-      proof log_notation.stays_first(log.log + reader.buffered())
-      log.feed(reader.buffered())
-      reader.skip(reader.buffered().size)
-    }
+        proof log_notation.stays_first(log.log + reader.buffered())
+        log.feed(reader.buffered())
+        reader.skip(reader.buffered().size)
+      }
+    )
 
     log.finish()
   } catch BadLine(line) {
-    fail Invalid { source: reader.name, message: line.message() }
+    fail Invalid { source: from.name(), message: line.message() }
   }
 }

@@ -161,10 +161,7 @@ fn contest(options: Contest) {
   log = waiting.open()
   table = if options.rehearsal is some(named) { rehearse(built, named.path()) } else { built }
   by_row = table.chains(chains)
-  turns = log.checked(() => {
-    input.read_log(log.reader(), Referee.new(moves, table, by_row, options.repeats))
-  })
-
+  turns = input.read_log(log, Referee.new(moves, table, by_row, options.repeats))
   io.with_stdout(add => add(ranking.text(ranking.rank(turns, options.best))))
 }
 
