@@ -24,7 +24,7 @@ pub fn read_log(take from: Source, take referee: Referee) -> List<Turn> {
   spec name = old from.reader.name
   spec judged_by = old referee
   proved require referee.danced.size == 0
-  proved require from.reader.position() == 0 and from.reader.end == system.no_limit
+  proved require from.is_unread()
   claim never uses files except [files.read]
 
   // Whatever the log holds, these are the turns of its lines after any mark.

@@ -3,8 +3,7 @@
 import cli
 import io
 import system
-import ./automaton { Automaton, Chains }
-import ./book { Move }
+import ./automaton { Chains }
 import ./choreographer
 import ./dance { Dance }
 import ./dancer { Dancer }
@@ -19,7 +18,8 @@ import ./recording { Clip, Recording }
 import ./referee { Referee }
 import ./rehearsal { Rehearsal }
 import ./scoring { Limit, Scorecard }
-import ./source { Source, Waiting }
+import ./setup { Setup }
+import ./source
 import ./spotting
 
 const steps_per_line = 80
@@ -78,26 +78,6 @@ Spot is cli.Cli { book as "BOOK", dance as "DANCE" }
 Contest is cli.Cli { book as "BOOK", log as "LOG", best as "--best K" }
 Perform is cli.Cli { book as "BOOK", style as "--style" }
 
-// Once there's a table, the automaton's own transitions aren't needed.
-fn build(moves: [Move]) -> (Table, Chains) {
-  claim if succeeds {
-    result.0.machine.moves == moves and result.1 == result.0.machine.chains
-  }
-
-  machine = Automaton.new(moves)
-  table = Table.new(machine)
-  (table, machine.into_chains())
-}
-
-// Returns the table renumbered for the steps in a file.
-fn rehearse(built: Table, path: Path) -> Table {
-  claim if succeeds { result.machine == built.machine }
-
-  var dance = Dance.new(Source.open(path)), rehearsal = Rehearsal.new(built)
-  while dance.next_piece() is some(piece) { rehearsal.feed(piece) }
-  rehearsal.renumbered()
-}
-
 fn rehearse_on(built: Table, steps: Clip) -> Table {
   claim result.machine == built.machine
 
@@ -114,24 +94,21 @@ fn judge(options: Judge) {
     }
   }
 
-  pipes.refuse_shared_pipe(options.book.path(), options.rehearsal?.path(), options.dance?.path())
-  waiting = Waiting.new(options.dance?.path())
-  moves = input.read_book(options.book.path())
-  (built, chains) = build(moves)
-  var dance = Dance.new(waiting.open())
-  from_file = options.rehearsal.map(named => rehearse(built, named.path()))
+  Setup { moves, built, renumbered: from_file, chains, steps } =
+    Setup.new(options.book.path(), options.rehearsal?.path(), options.dance?.path(), :dance)
+  var dance = Dance.new(steps)
 
   // With no rehearsal, the first fifth of the opening serves as one. Those steps aren't timed,
   // since they would flatter the renumbered table.
   opening = Recording.read(edit dance, opening_size)
   sample_size = min(opening.size(), opening_size)
   rehearsed = if from_file is none { sample_size / 5 } else { 0 }
-  table = take from_file else rehearse_on(built, opening.clip(0, rehearsed))
+  renumbered = take from_file else rehearse_on(built, opening.clip(0, rehearsed))
 
-  by_row = table.chains(chains)
-  (before, after) = (built.without_states(), table.without_states())
+  by_row = renumbered.chains(chains)
   (whole, timed) = (opening.clip(0, opening.size()), opening.clip(rehearsed, sample_size))
-  Verdict { tally, timing } = judging.judge(before, after, whole, timed, dance)
+  Verdict { tally, timing } =
+    judging.judge(built.without_states(), renumbered.without_states(), whole, timed, dance)
   landings = by_row.count_landings(tally.visits)
   card = Scorecard.new(moves, landings, tally.steps, options.repeats)
   io.with_stdout(add => add(card.text(options.top)))
@@ -139,29 +116,18 @@ fn judge(options: Judge) {
 }
 
 fn spot(options: Spot) {
-  pipes.refuse_shared_pipe(options.book.path(), options.rehearsal?.path(), options.dance?.path())
-  waiting = Waiting.new(options.dance?.path())
-  moves = input.read_book(options.book.path())
-  (built, chains) = build(moves)
-  dance = Dance.new(waiting.open())
-  table = if options.rehearsal is some(named) { rehearse(built, named.path()) } else { built }
-  spotting.spot(table, Lister.new(moves, table.chains(chains)), dance)
+  Setup { moves, built, renumbered, chains, steps } =
+    Setup.new(options.book.path(), options.rehearsal?.path(), options.dance?.path(), :dance)
+  table = take renumbered else built
+  spotting.spot(table, Lister.new(moves, table.chains(chains)), Dance.new(steps))
 }
 
 fn contest(options: Contest) {
-  pipes.refuse_shared_pipe(
-    options.book.path(),
-    options.rehearsal?.path(),
-    options.log?.path(),
-    :log,
-  )
-  waiting = Waiting.new(options.log?.path())
-  moves = referee.in_chain_order(input.read_book(options.book.path()))
-  (built, chains) = build(moves)
-  log = waiting.open()
-  table = if options.rehearsal is some(named) { rehearse(built, named.path()) } else { built }
+  Setup { moves, built, renumbered, chains, steps } =
+    Setup.new(options.book.path(), options.rehearsal?.path(), options.log?.path(), :log)
+  table = take renumbered else built
   by_row = table.chains(chains)
-  turns = input.read_log(log, Referee.new(moves, table, by_row, options.repeats))
+  turns = input.read_log(steps, Referee.new(moves, table, by_row, options.repeats))
   io.with_stdout(add => add(ranking.text(ranking.rank(turns, options.best))))
 }
 

@@ -15,7 +15,7 @@ pub fn refuse_shared_pipe(
   book_path: Path,
   rehearsal_path: Path?,
   steps_path: Path?,
-  steps_role: Role = :dance,
+  steps_role: Role,
 ) {
   var pipes = List<(Role, io.Stat)>()
   for role in [Role.book, :rehearsal, steps_role] {

@@ -25,6 +25,10 @@ fn Source.of(take watch: Watch) -> Source { Source { reader: watch.reader(), wat
 
 pub fn Source.name(self) -> Str { @reader.name }
 
+pub spec fn Source.is_unread(self) -> Bool {
+  @reader.position() == 0 and @reader.end == system.no_limit
+}
+
 // Lends out the reader, which is past any leading byte order mark.
 pub inline fn Source.read<T: Owned, E>(edit self, reading: fn(edit io.Reader) -> T fails E) -> T {
   @watch.checked(() => {
