@@ -21,7 +21,7 @@ pub type Problem =
   | no_name
   | no_steps
   | bad_step(mat.NotAPad)
-  | repeats(line_number: Int)
+  | duplicate_of(line_number: Int)
 
 pub data BadLine { line_number: Int, problem: Problem }
 
@@ -33,7 +33,7 @@ pub fn BadLine.message(self) -> Text {
     :no_name => "the move has no name"
     :no_steps => "the move has no steps"
     :bad_step(mistake) => mistake.message()
-    :repeats(earlier) => "the move repeats line {earlier}"
+    :duplicate_of(earlier) => "the move repeats line {earlier}"
   }
 
   "line {@line_number}: {reason}"
@@ -48,7 +48,7 @@ spec fn are_different(moves: [Move]) -> Bool {
 pub fn parse(book: [u8]) -> List<Move> {
   spec lines = notation.lines_of(book)
   claim if succeeds {
-    notation.is_book_of(result, lines) and notation.has_no_repeats(lines)
+    notation.is_book_of(result, lines) and notation.has_no_duplicates(lines)
   }
 
   claim if fails BadLine(bad) { notation.is_first_bad_line(bad, lines) }
@@ -78,7 +78,7 @@ pub proof fn endings_make_no_difference(
 
 fn parse_lines(lines: [[u8]]) -> List<Move> {
   claim if succeeds {
-    notation.is_book_of(result, lines) and notation.has_no_repeats(lines)
+    notation.is_book_of(result, lines) and notation.has_no_duplicates(lines)
   }
 
   claim if fails BadLine(bad) { notation.is_first_bad_line(bad, lines) }
@@ -88,7 +88,7 @@ fn parse_lines(lines: [[u8]]) -> List<Move> {
   for index, line in lines {
     // The lines so far are good, and each that isn't skipped has become a move of its own.
     invariant notation.is_book_of(moves, lines[..index])
-    invariant notation.has_no_repeats(lines[..index]) and are_different(moves)
+    invariant notation.has_no_duplicates(lines[..index]) and are_different(moves)
     invariant every move in moves { line_numbers.has(move) }
     invariant are_numbered(line_numbers, lines[..index])
 
@@ -101,7 +101,7 @@ fn parse_lines(lines: [[u8]]) -> List<Move> {
     move = take parsed else continue
     proof gives_one_move(line, move)
     if line_numbers.put(move, index + 1) is some(earlier) {
-      fail BadLine { line_number: index + 1, problem: :repeats(earlier) }
+      fail BadLine { line_number: index + 1, problem: :duplicate_of(earlier) }
     }
 
     moves.push(move)

@@ -6,7 +6,7 @@ test "a book has a move on each line" {
   expect parse("").is_empty()
 }
 
-test "a book may begin with two byte order marks" {
+test "byte order marks are blanks, so several may come before a comment" {
   expect parse("\u{feff}\u{feff}# Basics\nA: q") == [Move { name: "A", steps: [0] }]
 }
 
@@ -141,7 +141,7 @@ table Run | written: Str | pads: List<Pad> {
 
 type Entry = move(Name, Run) | commented(Name, Run) | no_steps(Name)
 
-test "a book is refused for its first repeat or other bad line" (entries: List<Entry>) {
+test "a book is refused for its first duplicate or other bad line" (entries: List<Entry>) {
   var book = "", expected = List<Move?>()
   for entry in entries {
     book.add(match entry {
@@ -161,7 +161,7 @@ test "a book is refused for its first repeat or other bad line" (entries: List<E
     problem: Problem = if entry is :no_steps(_) {
       :no_steps
     } else if move is not none and expected.find(move) is some(earlier) {
-      :repeats(earlier + 1)
+      :duplicate_of(earlier + 1)
     } else {
       expected.push(move)
       continue

@@ -230,7 +230,7 @@ inline fn Cells.of(
 
 inline fn filled_rows<T: Plain>(
   row_count: Size,
-  blank: T,
+  filler: T,
   cell: pure fn(RowNumber, Pad) -> T,
 ) -> List<T> {
   claim result.size == row_count * pad_count
@@ -240,7 +240,7 @@ inline fn filled_rows<T: Plain>(
     }
   }
 
-  var cells = List.filled(row_count * pad_count, blank)
+  var cells = List.filled(row_count * pad_count, filler)
   cells.parallel_chunks(rows_per_pass * pad_count, (first, edit part) => {
     invariant every at in 0..min(first, cells.size) {
       identical(cells[at], cell(at / pad_count, Pad(at % pad_count)))

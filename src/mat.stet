@@ -176,36 +176,36 @@ pub simd fn decode_into(text: [u8], edit steps: [Pad]) -> Size {
 // Writes a block's steps from `first` on, given a bit for each of its other bytes.
 inline fn decode_sparse_block(
   block: [u8],
-  blanks: u64,
+  spaces: u64,
   edit steps: [Pad],
   first: Size,
   text: ProofOnly<List<u8>>,
   at: ProofOnly<Size>,
 ) {
   proved require at + block_size <= text.size and block == text[at..at + block_size]
-  proved require has_steps(text, at, steps, first) and are_blanks(text, at, blanks)
-  claim has_steps(text, at + block_size, steps, first + block_size - blanks.count_ones())
+  proved require has_steps(text, at, steps, first) and are_spaces(text, at, spaces)
+  claim has_steps(text, at + block_size, steps, first + block_size - spaces.count_ones())
 
-  var left = ~blanks, count = first
+  var left = ~spaces, count = first
   spec var done = 0
   while left != 0 {
     // The steps of the block's first `done` bytes have been written.
     invariant 0 <= done <= block_size and has_steps(text, at + done, steps, count)
-    invariant count == first + done - count_ones(blanks, done)
+    invariant count == first + done - count_ones(spaces, done)
     invariant every bit in 0..block_size {
-      has_bit(left, bit) == (bit >= done and not has_bit(blanks, bit))
+      has_bit(left, bit) == (bit >= done and not has_bit(spaces, bit))
     }
 
     k = masks.first_set_bit(left)
     steps[count] = likely_pads[block[k] & 31]
-    proof passes_blanks(text, at, blanks, done, k, steps, count)
+    proof passes_spaces(text, at, spaces, done, k, steps, count)
     proof passes_byte(text, at + k, steps, count)
     spec done = k + 1
     count += 1
     left = masks.clear_first_set_bit(left)
   }
 
-  proof passes_blanks(text, at, blanks, done, block_size, steps, count)
+  proof passes_spaces(text, at, spaces, done, block_size, steps, count)
 }
 
 pub fn decode(text: [u8]) -> List<Pad> {

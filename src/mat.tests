@@ -43,9 +43,9 @@ test "every byte is read the same in a block as by itself" {
 
 test "blocks are read the same as single bytes, however much white space they have" (seed: Int) {
   var rng = random.new(seed)
-  blanks = rng.float().powi(3)
+  space_chance = rng.float().powi(3)
   var text = List.filled_by(rng.below(600), _ => {
-    if rng.chance(blanks) { " \t\r\n"[rng.below(4)] } else { letters[rng.below(pad_count)] }
+    if rng.chance(space_chance) { " \t\r\n"[rng.below(4)] } else { letters[rng.below(pad_count)] }
   })
 
   if rng.chance(0.3) { text.insert(rng.between(0, text.size), u8(rng.below(256))) }

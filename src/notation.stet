@@ -106,20 +106,20 @@ pub spec fn is_same_move(line: [u8], other: [u8]) -> Bool {
     and any move: Move { is_written_as(move, line) and is_written_as(move, other) }
 }
 
-pub spec fn has_no_repeats(lines: [[u8]]) -> Bool {
+pub spec fn has_no_duplicates(lines: [[u8]]) -> Bool {
   every at in 0..lines.size {
     every earlier in 0..at { not is_same_move(lines[earlier], lines[at]) }
   }
 }
 
-// Whether this is the first bad line. Its problem is a repeat just if nothing else is wrong with
+// Whether this is the first bad line. Its problem is a duplicate just if nothing else is wrong with
 // it, and a second colon just if it has one.
 pub spec fn is_first_bad_line(bad: BadLine, lines: [[u8]]) -> Bool {
   line = lines.get(bad.line_number - 1) else return false
   earlier = lines[..bad.line_number - 1]
   (every other in earlier { is_good(other) })
-    and has_no_repeats(earlier)
-    and if bad.problem is :repeats(number) {
+    and has_no_duplicates(earlier)
+    and if bad.problem is :duplicate_of(number) {
       is_good(line) and earlier.get(number - 1) is some(first) and is_same_move(first, line)
     } else {
       not is_good(line)

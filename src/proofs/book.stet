@@ -1,4 +1,4 @@
-// Why a book has the same lines whichever line ending it's saved with, and no repeat is missed.
+// Why a book has the same lines whichever line ending it's saved with, and no duplicate is missed.
 part of book
 
 proof fn ends_a_line(line: [u8], ending: [u8], rest: [u8]) {

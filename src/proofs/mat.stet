@@ -55,29 +55,29 @@ proof fn passes_steps(text: [u8], from: Int, to: Int, steps: [Pad], gaps: Int) {
   if from < to { passes_steps(text, from, to - 1, steps, gaps) }
 }
 
-// Whether a block has no mistake, and `blanks` has a bit for each byte of it that isn't a step.
-spec fn are_blanks(text: [u8], at: Int, blanks: u64) -> Bool {
+// Whether a block has no mistake, and `spaces` has a bit for each byte of it that isn't a step.
+spec fn are_spaces(text: [u8], at: Int, spaces: u64) -> Bool {
   0 <= at <= text.size - block_size and every k in 0..block_size {
-    has_bit(blanks, k) == (pad_for(text[at + k]) is none) and not is_mistake(text[at + k])
+    has_bit(spaces, k) == (pad_for(text[at + k]) is none) and not is_mistake(text[at + k])
   }
 }
 
-proof fn passes_blanks(
+proof fn passes_spaces(
   text: [u8],
   at: Int,
-  blanks: u64,
+  spaces: u64,
   from: Int,
   to: Int,
   steps: [Pad],
   count: Int,
 ) {
-  require are_blanks(text, at, blanks),
+  require are_spaces(text, at, spaces),
     0 <= from <= to <= block_size,
     has_steps(text, at + from, steps, count)
-  require every k in from..to { has_bit(blanks, k) }
+  require every k in from..to { has_bit(spaces, k) }
   decreases to - from
   claim has_steps(text, at + to, steps, count)
-  claim count_ones(blanks, to) == count_ones(blanks, from) + to - from
+  claim count_ones(spaces, to) == count_ones(spaces, from) + to - from
 
-  if from < to { passes_blanks(text, at, blanks, from, to - 1, steps, count) }
+  if from < to { passes_spaces(text, at, spaces, from, to - 1, steps, count) }
 }
