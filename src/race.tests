@@ -1,7 +1,7 @@
 import ./book
 import ./fixtures
 import ./mat
-import ./recording { Recording }
+import ./recording { recording_of }
 
 fn runner(microseconds: [Int], busy_lines: Size = 1) -> Runner {
   Runner { times: microseconds.map(n => n * 1us), busy_lines }
@@ -46,8 +46,7 @@ test "each table is raced on the same steps" {
   _ = walk.count_visits(before, before.start, steps, edit visits)
   after = before.renumbered(visits)
 
-  var recording = Recording.new()
-  recording.extend(steps)
+  recording = recording_of(steps)
   lines = report(before, after, recording.clip(0, steps.size)).lines().map(line => Text(line))
   expect lines[2].starts_with("As built") and lines[2].ends_with(" 2")
   expect lines[3].starts_with("Renumbered") and lines[3].ends_with(" 1")
@@ -57,8 +56,7 @@ test "each table is raced on the same steps" {
 
 test "each table is given its own walks' times, whichever went first" {
   table = fixtures.table_for(book.parse("A: q"))
-  var recording = Recording.new()
-  recording.extend(mat.decode("q".repeat(100_000)))
+  recording = recording_of(mat.decode("q".repeat(100_000)))
 
   // The tables take turns to go first, and each walk has two pieces.
   var now = MonotonicTime.distant_past()

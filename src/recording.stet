@@ -18,9 +18,7 @@ pub fn Recording.read(edit dance: Dance, count: Size) -> Recording {
 
 pub fn Recording.size(self) -> Size { @pieces.size * piece_size + @loose.size }
 
-pub fn Recording.new() -> Recording { Recording {} }
-
-pub fn Recording.extend(edit self, steps: [Pad]) {
+fn Recording.extend(edit self, steps: [Pad]) {
   var left = steps
   while not left.is_empty() {
     taken = left.first_items(piece_size - @loose.size)

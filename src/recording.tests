@@ -2,6 +2,12 @@ import random
 import ./mat
 import ./plain
 
+pub fn recording_of(steps: [Pad]) -> Recording {
+  var recording = Recording {}
+  recording.extend(steps)
+  recording
+}
+
 test "any part is replayed as it was recorded" {
   var rng = random.new(1), recording = Recording {}
   steps = [Pad(5)].repeat(piece_size)
