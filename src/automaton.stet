@@ -222,6 +222,9 @@ fn Automaton.link_fallbacks(edit self, trie: ProofOnly<Trie>) {
   while not level.is_empty() {
     invariant depth > 0 and trie.is_linked(@next, done) and trie.is_level(level, level.size, depth)
     invariant trie.is_chained(@chains.first, @chains.next, done)
+
+    // The shallower states are done, and `level` lists those at this depth. The prover can find
+    // the first of these, but it's what `done` means.
     invariant every other in 0..size { done[other] == (trie.runs[other].size < depth) }
     invariant every other in 0..size {
       if trie.runs[other].size == depth { is_listed(level, level.size, other) }

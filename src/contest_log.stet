@@ -81,7 +81,6 @@ pub fn LogReader.feed(edit self, text: [u8]) {
     invariant @is_exact() and @log + rest == old @log + text and @has_rules_of(old @referee)
 
     end = rest.find_in(line_breaks) else rest.size
-    prove end == 0 or (rest[0] != '\r' and notation.is_one_line(rest[..end]))
     if end > 0 {
       proof stays_bad(@log + rest[..end], @ended, @open + rest[..end], old @log + text)
       @extend_line(rest[..end])

@@ -47,25 +47,46 @@ pub fn read_log(take from: Source, take referee: Referee) -> List<Turn> {
 
   var log = LogReader.new(referee)
   {
-    from.read(
-      (edit reader) => while reader.fill(1) > 0 {
-        invariant reader.name == name and reader.end == system.no_limit
-        invariant log.is_exact() and log.has_rules_of(judged_by)
-        invariant every contents: List<u8> {
-          if io.holds(name, contents) {
-            mark.text_start(contents) <= reader.position() <= contents.size
-              and log.log == contents[mark.text_start(contents)..reader.position()]
-          }
-        }
-
-        proof log_notation.stays_first(log.log + reader.buffered())
-        log.feed(reader.buffered())
-        reader.skip(reader.buffered().size)
-      }
-    )
-
+    from.read((edit reader) => feed_rest(edit reader, edit log))
     log.finish()
   } catch BadLine(line) {
     fail Invalid { source: from.name(), message: line.message() }
+  }
+}
+
+fn feed_rest(edit reader: io.Reader, edit log: LogReader) {
+  spec name = old reader.name
+  spec start = old reader.position()
+  proved require log.is_exact() and log.log.size == 0 and reader.end == system.no_limit
+  claim never uses files except [files.read]
+  claim if succeeds { log.is_exact() }
+  claim every referee: Referee {
+    if succeeds and (old log).has_rules_of(referee) { log.has_rules_of(referee) }
+  }
+
+  // The log is fed all that's left, or else it stops at the first bad line of that.
+  claim every contents: List<u8> {
+    if start <= contents.size and io.holds(name, contents) {
+      (if succeeds { log.log == contents[start..] })
+        and (if fails BadLine(bad) { is_first_bad_line(bad, lines_of(contents[start..])) })
+    }
+  }
+
+  while reader.fill(1) > 0 {
+    invariant reader.name == name and reader.end == system.no_limit and log.is_exact()
+    invariant every referee: Referee {
+      if (old log).has_rules_of(referee) { log.has_rules_of(referee) }
+    }
+
+    invariant every contents: List<u8> {
+      if start <= contents.size and io.holds(name, contents) {
+        start <= reader.position() <= contents.size
+          and log.log == contents[start..reader.position()]
+      }
+    }
+
+    proof log_notation.stays_first(log.log + reader.buffered())
+    log.feed(reader.buffered())
+    reader.skip(reader.buffered().size)
   }
 }

@@ -52,8 +52,10 @@ pub proof fn blanks_make_no_difference(before: [u8], name: [u8], after: [u8]) {
   require is_utf8(before), is_utf8(name), is_blank(before), is_blank(after)
   claim trimmed(before + (name + after)) == trimmed(name)
 
-  // The characters are those of the three parts, in order.
+  // The name's characters are followed by those of the blanks after it.
   utf8_chars_join(name, after)
+
+  // The blanks before it come first. The prover can find this, but it's half of the argument.
   utf8_chars_join(before, name + after)
 }
 
@@ -77,6 +79,8 @@ pub spec fn is_move(line: [u8]) -> Bool {
 }
 
 // Whether the move has the line's name, trimmed and made safe to print, and the line's steps.
+// Trimming never lengthens a name, so the test of its size rules nothing out. It's there because a
+// proof's text can be any size, and `chars` is only defined for one that fits in memory.
 pub spec fn is_written_as(move: Move, line: [u8]) -> Bool {
   line.cut(':') is (name, some(letters))
     and trimmed(name).utf8() is some(written)

@@ -103,7 +103,6 @@ fn link_up(moves: [Move], chains: Chains) -> List<Link> {
     near = links[next]
     far = links[near.leap]
     are_alike = near.length - far.length == far.length - links[far.leap].length
-    prove is_link(moves, next, near) and is_link(moves, near.leap, far)
     links[move] = Link {
       next,
       leap: if are_alike { far.leap } else { next },

@@ -8,8 +8,6 @@ proof fn place_is_turns_before(scores: [i128], order: [Int], place: Int) {
   }
 
   claim 0 <= order[place] < scores.size and turns_before(scores, order[place]) == place
-
-  prove order.count(other => counts_before(scores, other, order[place])) == place
 }
 
 spec fn is_in_order(cards: [Card]) -> Bool {
