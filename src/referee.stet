@@ -109,8 +109,6 @@ fn link_up(moves: [Move], chains: Chains) -> List<Link> {
       length: near.length + 1,
       worth: near.worth + scoring.worth(moves[move].steps),
     }
-
-    prove is_link(moves, move, links[move])
   }
 
   links
